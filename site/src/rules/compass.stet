@@ -1,0 +1,36 @@
+// The aerial clicks round in notches, clockwise from north.
+
+pub const notches = 24
+pub const half_circle = notches / 2
+pub const degrees_per_notch = 360 / notches
+
+pub type Heading = Int where 0 <= it < notches
+pub type Gap = Int where 0 <= it <= half_circle
+
+pub fn rotated(heading: Heading, clockwise: Int) -> Heading {
+  (heading + clockwise).floor_mod(notches)
+}
+
+// Counts the notches between two headings, the short way round.
+pub fn gap(a: Heading, b: Heading) -> Gap {
+  claim rotated(a, result) == b or rotated(b, result) == a
+
+  apart = (a - b).abs()
+  min(apart, notches - apart)
+}
+
+// Gives the shortest turn from one heading to another, which is negative if it's counterclockwise.
+pub fn swing(from: Heading, to: Heading) -> Int {
+  claim rotated(from, result) == to and result.abs() == gap(from, to)
+
+  clockwise = (to - from).floor_mod(notches)
+  if clockwise > half_circle { clockwise - notches } else { clockwise }
+}
+
+pub fn degrees(notch_count: Int) -> Int { notch_count * degrees_per_notch }
+
+pub fn label(notch_count: Int) -> Text { "{degrees(notch_count)}°" }
+
+expect gap(23, 1) == 2 and gap(0, 12) == 12 and gap(7, 7) == 0
+expect swing(23, 1) == 2 and swing(1, 23) == -2
+expect label(6) == "90°"
