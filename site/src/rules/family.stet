@@ -1,0 +1,18 @@
+// The three relatives downstairs.
+
+pub table Relative | title: Str | show: Str {
+  gran             | "Gran"     | "the football"
+  dad              | "Dad"      | "the fish documentary"
+  pip              | "Pip"      | "the rocket launch"
+}
+
+// One value for each relative.
+pub data Trio<T> { gran: T, dad: T, pip: T }
+
+pub fn Trio.get(self, relative: Relative) -> read T {
+  match relative {
+    :gran => @gran
+    :dad => @dad
+    :pip => @pip
+  }
+}
