@@ -5,13 +5,12 @@ import ./family { Trio }
 import ./neighborhood { Delay, Neighborhood, Viewer, sweet_spot }
 import ./reception { Reach, Transmitter }
 
-// `airtime` is the number of turns before the shows start, and `leeway` is the number of headings
-// that suit everyone.
-pub table Weather | title: Str | longest_delay: Delay | strongest_gust: Int | leeway: Int
-    | airtime: Int {
-  calm   | "Calm"   | 3 | 0 | 3 | 14
-  breezy | "Breezy" | 4 | 3 | 2 | 12
-  gale   | "Gale"   | 5 | 6 | 1 | 11
+// `gust` is the most notches that the wind moves the aerial in a turn, `leeway` is how many
+// headings suit everyone, and `airtime` is how many turns there are before the shows start.
+pub table Weather | title: Str | longest_delay: Delay | gust: Int | leeway: Int | airtime: Int {
+  calm            | "Calm"     | 3                    | 0         | 3           | 16
+  breezy          | "Breezy"   | 4                    | 3         | 2           | 14
+  gale            | "Gale"     | 5                    | 6         | 1           | 13
 }
 
 pub const last_roof_number = 9999
@@ -51,7 +50,7 @@ fn random_drift(edit rng: Rng, weather: Weather) -> List<Heading> {
   var heading: Heading = rng.below(notches)
   var drift: List<Heading> = [heading]
   for _ in 0..weather.longest_delay {
-    heading = rotated(heading, rng.below(2 * weather.strongest_gust + 1) - weather.strongest_gust)
+    heading = rotated(heading, rng.below(2 * weather.gust + 1) - weather.gust)
     drift.push(heading)
   }
 
