@@ -1,0 +1,29 @@
+// Most page tests play breezy roof 1, and their answers were worked out by hand from this.
+//
+//     Relative  Transmitter  Reach  Delay
+//     Gran      195°         60°    1
+//     Dad       135°         75°    2
+//     Pip       240°         45°    4
+//
+// The wind takes the aerial from 45° to 15°, 345°, 315° and 300°. Only 195° and 210° suit everyone.
+import test_tabs { BrowserTab, css, open_tab }
+
+pub fn open_roof() -> BrowserTab { open_tab("/") }
+
+pub fn aim(tab: BrowserTab) -> Text { tab.attribute("Aim", "aria-valuenow") else "" }
+
+pub fn turn_to(tab: BrowserTab, degrees: Int) {
+  while aim(tab) != "{degrees}" { tab.click("Aim clockwise") }
+
+  tab.click("Turn to {degrees}°")
+}
+
+pub fn play_five_turns(tab: BrowserTab) {
+  turn_to(tab, 180)
+  tab.click("Hold it")
+  for degrees in [90, 270, 210] { turn_to(tab, degrees) }
+}
+
+pub fn heard(tab: BrowserTab, name: Str) -> Text {
+  tab.texts(css(".strip.{name} .shout")).join(", ")
+}

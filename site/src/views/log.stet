@@ -1,0 +1,53 @@
+// The notebook: a column of the aerial's moves, and beside it a paper strip of each relative's
+// shouts.
+import ../play
+import ../rules/compass
+import ../rules/family { Relative }
+
+// The moves that the aerial made before the player's first turn have rows too.
+live early_rows = play.current.neighborhood.drift.size - 1
+
+pub view Notebook() {
+  <section class="notebook light" aria-label="Log" style.--early-rows={@early_rows}>
+    <div class="heads">
+      <h2>"Log"<small>"from {compass.label(play.current.path[0])}"</small></h2>
+      for relative in Relative.all { <h3 class="{relative.name}">{relative.title}</h3> }
+    </div>
+    <div class="rows">
+      <Moves/>
+      for relative in Relative.all { <Strip relative={relative}/> }
+    </div>
+  </section>
+}
+
+view Moves() {
+  live path = play.current.path
+
+  <ol class="moves" aria-label="The aerial's moves">
+    for step in 1..@path.size {
+      is_still = @path[step] == @path[step - 1]
+      heading = compass.label(@path[step])
+      <li class="move" class.early={step <= @early_rows}>
+        if step > @early_rows {
+          <small>"{step - @early_rows} "</small>
+          if is_still { <b>"hold"</b> } else { {heading} }
+        } else {
+          <small>"wind "</small>
+          if is_still { "still" } else { {heading} }
+        }
+      </li>
+    }
+    for turn in play.current.log.size + 1..=play.roof.weather.airtime {
+      <li class="unplayed" aria-hidden="true"><small>{turn}</small></li>
+    }
+  </ol>
+}
+
+view Strip(relative: Relative) {
+  <ol class="strip {relative.name}" aria-label="{relative.title}'s shouts">
+    for turn, shouts in play.current.log key turn {
+      shout = shouts.get(relative)
+      <li class="shout {shout.name}"><small>"{turn + 1} "</small>{shout.word}</li>
+    }
+  </ol>
+}
