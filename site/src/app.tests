@@ -53,3 +53,12 @@ test "the green half of the dial is the side that the aerial is moving toward" {
   expect tab.attribute(css(".half.better"), "d")
     == "M -124.0 0.0 A 124 124 0 0 0 124.0 -0.0 L 0 0 Z"
 }
+
+test "each room shows that relative's latest shout" {
+  tab = open_roof()
+  expect tab.count(css(".bubble")) == 0
+  tab.click("Hold it")
+  expect tab.texts(css(".bubble")) == ["Better!", "Worse!", "Better!"]
+  tab.click("Hold it")
+  expect tab.texts(css(".bubble")) == ["Same!", "Better!", "Better!"]
+}

@@ -1,0 +1,58 @@
+.house { overflow: hidden; border-radius: 14px; background: #191a3a }
+
+.rooms {
+  display: grid;
+  gap: 0.5rem;
+  margin-inline: 4.5%;
+  padding: 0.5rem;
+  background: repeating-linear-gradient(#8e4a40 0 9px, #733a35 9px 10px);
+}
+
+.room {
+  --wall: color-mix(in oklab, var(--relative) 24%, #171528);
+  position: relative;
+  border-radius: 4px;
+  background: repeating-linear-gradient(90deg, #ffffff0a 0 12px, transparent 12px 24px) var(--wall);
+}
+
+svg { display: block; width: 100% }
+.floor { fill: #0005 }
+.chair { fill: color-mix(in oklab, var(--relative) 35%, #57233a) }
+.sweater { fill: var(--relative) }
+.legs, .stand, .cable, .vents { fill: none; stroke: #17152a; stroke-width: 2; stroke-linecap: round }
+.legs { stroke-width: 11; stroke-linejoin: round }
+.stand { stroke-width: 4 }
+.cabinet { fill: #96613d }
+.glass, .glow { fill: #dcecff }
+.glow { mask-image: linear-gradient(to left, #0005, transparent) }
+
+p { position: absolute; margin: 0 }
+.who { top: 0.2rem; right: 1.1rem; font-size: 0.8rem }
+.who b { color: var(--relative) }
+
+.bubble {
+  top: 32%;
+  left: 33%;
+  padding: 0.15em 0.6em;
+  border-radius: 0.7em;
+  background: var(--shout);
+  color: var(--ink);
+  font: italic 700 1.3rem/1.4 var(--font-heading);
+  rotate: -4deg;
+  transform-origin: left;
+  animation: pop 0.35s var(--wait, 0s) cubic-bezier(0.3, 1.6, 0.5, 1) backwards;
+}
+
+.bubble::before {
+  content: "";
+  position: absolute;
+  inset: 35% auto 25% -0.55em;
+  width: 0.7em;
+  background: inherit;
+  clip-path: polygon(0 60%, 100% 0, 100% 100%);
+}
+
+.dad .bubble { --wait: 0.1s }
+.pip .bubble { --wait: 0.2s }
+
+@keyframes pop { from { scale: 0 } }
