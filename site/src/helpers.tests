@@ -27,3 +27,7 @@ pub fn play_five_turns(tab: BrowserTab) {
 pub fn heard(tab: BrowserTab, name: Str) -> Text {
   tab.texts(css(".strip.{name} .shout")).join(", ")
 }
+
+pub fn guess_delay(tab: BrowserTab, title: Str, turns: Int) {
+  for _ in 0..turns { tab.click("{title} is further behind") }
+}

@@ -1,10 +1,15 @@
 // The game in progress, and all that the player can do to it.
 import ./rules/compass { Heading, rotated }
+import ./rules/deduction
+import ./rules/family { Relative }
 import ./rules/game { Game }
 import ./rules/generator { Roof, generate }
+import ./rules/neighborhood { Delay }
+import ./rules/notes { blank_notes }
 
 pub var roof = Roof { weather: :breezy, number: 1 }
 pub var current = Game(generate(@roof))
+pub var notes = blank_notes
 
 // Lining up a move costs nothing. The aerial only goes there when the player takes the turn.
 var lined_up: Heading? = none
@@ -27,4 +32,15 @@ pub fn hold() { take_turn(@current.heading()) }
 fn take_turn(heading: Heading) {
   @current.turn_to(heading)
   cancel_aim()
+}
+
+// Stepping down from one turn rubs the guess out.
+pub fn adjust_delay(relative: Relative, change: Int) {
+  turns = (@notes.get(relative).delay else 0) + change
+  @notes.get(relative).delay = Delay.of(min(turns, @roof.weather.longest_delay))
+}
+
+// This is none until the player has guessed the relative's delay.
+pub fn possible_bearings(relative: Relative) -> List<Heading>? {
+  deduction.possible_bearings(@current, relative, try @notes.get(relative).delay)
 }

@@ -9,7 +9,7 @@ pub table Relative | title: Str | show: Str {
 // One value for each relative.
 pub data Trio<T> { gran: T, dad: T, pip: T }
 
-pub fn Trio.get(self, relative: Relative) -> read T {
+pub fn Trio.get(self, relative: Relative) -> edit T {
   match relative {
     :gran => @gran
     :dad => @dad

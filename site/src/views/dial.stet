@@ -1,8 +1,10 @@
 // The compass on which the player aims the aerial.
 import ../play
 import ../rules/compass { Heading, half_circle, notches }
+import ../rules/family { Relative }
 import ./aerial { Aerial }
 import ./polar { Point }
+import ./rings { Ring }
 
 const face_radius = 124.0
 const label_radius = 237.0
@@ -12,6 +14,7 @@ pub view Dial() {
     <svg viewBox="-255 -255 510 510" aria-hidden="true">
       <circle class="face" r={face_radius}/>
       <Markings/>
+      for relative in Relative.all { <Ring relative={relative}/> }
       if play.is_aiming { <Question from={play.current.heading()} to={play.aim}/> }
       <Aerial degrees={polar.wound_degrees(play.current.path)}/>
       <circle class="hub" r="8"/>

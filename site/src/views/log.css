@@ -1,5 +1,6 @@
 .notebook {
-  --row: 1.7rem;
+  --row: 1.625rem;
+  --head-row: 1.9rem;
   padding: 0 0.75rem 0.75rem;
   border-radius: 14px;
   background: #f7f1e1;
@@ -18,17 +19,32 @@
   background: inherit;
 }
 
-h2, h3 { margin: 0; font-size: 1.15rem }
-h2 small { display: block; font: 0.75rem var(--font-sans) }
+.legend {
+  display: grid;
+  grid-auto-rows: var(--head-row);
+  gap: 3px;
+  align-items: center;
+  padding-block: 3px;
+  font-size: 0.75rem;
+  line-height: 1.1;
+}
+
+h2 { margin: 0; font: italic 700 1.3rem var(--font-heading) }
 
 .rows { background: linear-gradient(to top, #ddd3b8 1px, transparent 1px) 0 0 / 100% var(--row) }
 ol { margin: 0; padding: 0; list-style: none }
-li { display: flex; align-items: center; height: var(--row); margin: 0; font-size: 0.875rem }
+li, .origin { display: flex; align-items: center; height: var(--row); margin: 0; font-size: 0.875rem }
 small { color: #5d586e; font-size: 0.7rem; font-weight: 400 }
-.moves small { width: 1.9rem }
+.moves small, .origin small { width: 1.9rem }
 .early { color: #5d586e; font-style: italic }
 
-.strip { align-self: start; margin-top: calc(var(--early-rows) * var(--row)) }
+.origin { border-bottom: 1px solid #ddd3b8 }
+
+.strip {
+  align-self: start;
+  margin-top: calc((var(--early-rows) - var(--lift)) * var(--row));
+  transition: margin-top 0.3s;
+}
 
 .shout {
   border-block: 1px solid #f7f1e1;
@@ -38,7 +54,8 @@ small { color: #5d586e; font-size: 0.7rem; font-weight: 400 }
   animation: arrive 0.4s;
 }
 
-.shout small { width: 1.5rem; color: var(--ink); text-align: center }
+.awaited { border: 1px dashed #c4b999; border-radius: 5px; color: #6b657c; font-size: 0.75rem }
+.strip small { width: 1.5rem; color: var(--ink); text-align: center }
 
 @keyframes arrive { from { opacity: 0 } }
 

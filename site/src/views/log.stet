@@ -3,6 +3,7 @@
 import ../play
 import ../rules/compass
 import ../rules/family { Relative }
+import ./guesses { Guesses }
 
 // The moves that the aerial made before the player's first turn have rows too.
 live early_rows = play.current.neighborhood.drift.size - 1
@@ -10,9 +11,10 @@ live early_rows = play.current.neighborhood.drift.size - 1
 pub view Notebook() {
   <section class="notebook light" aria-label="Log" style.--early-rows={@early_rows}>
     <div class="heads">
-      <h2>"Log"<small>"from {compass.label(play.current.path[0])}"</small></h2>
-      for relative in Relative.all { <h3 class="{relative.name}">{relative.title}</h3> }
+      <div class="legend"><h2>"Log"</h2><span>"Turns behind"</span></div>
+      for relative in Relative.all { <Guesses relative={relative}/> }
     </div>
+    <p class="origin early"><small>"from "</small>{compass.label(play.current.path[0])}</p>
     <div class="rows">
       <Moves/>
       for relative in Relative.all { <Strip relative={relative}/> }
@@ -43,11 +45,17 @@ view Moves() {
   </ol>
 }
 
+// Sliding a strip up by the right delay puts each shout beside the move that it's about.
 view Strip(relative: Relative) {
-  <ol class="strip {relative.name}" aria-label="{relative.title}'s shouts">
+  live lift = play.notes.get(relative).delay else 0
+
+  <ol style.--lift={@lift} class="strip {relative.name}" aria-label="{relative.title}'s shouts">
     for turn, shouts in play.current.log key turn {
       shout = shouts.get(relative)
       <li class="shout {shout.name}"><small>"{turn + 1} "</small>{shout.word}</li>
+    }
+    for ahead in 1..=@lift {
+      <li class="awaited"><small>"{play.current.log.size + ahead} "</small>"to come"</li>
     }
   </ol>
 }
