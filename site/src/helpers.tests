@@ -31,3 +31,14 @@ pub fn heard(tab: BrowserTab, name: Str) -> Text {
 pub fn guess_delay(tab: BrowserTab, title: Str, turns: Int) {
   for _ in 0..turns { tab.click("{title} is further behind") }
 }
+
+pub fn pin(tab: BrowserTab, name: Str, degrees: Int) {
+  tab.click(css(".ring.{name} .cell[data-degrees='{degrees}']"))
+}
+
+// Lists the headings at which the dial draws a shape.
+pub fn drawn_at(tab: BrowserTab, selector: Str) -> List<Int> {
+  List
+    .filled_by(24, notch => notch * 15)
+    .filter(degrees => tab.count(css("{selector}[data-degrees='{degrees}']")) > 0)
+}

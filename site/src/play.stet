@@ -5,7 +5,7 @@ import ./rules/family { Relative }
 import ./rules/game { Game }
 import ./rules/generator { Roof, generate }
 import ./rules/neighborhood { Delay }
-import ./rules/notes { blank_notes }
+import ./rules/notes { blank_notes, pinned_sweet_spot }
 
 pub var roof = Roof { weather: :breezy, number: 1 }
 pub var current = Game(generate(@roof))
@@ -16,6 +16,7 @@ var lined_up: Heading? = none
 
 pub live aim: Heading = @lined_up else @current.heading()
 pub live is_aiming = @aim != @current.heading()
+pub live promising = pinned_sweet_spot(@current.neighborhood, @notes)
 
 pub fn aim_at(heading: Heading) { @lined_up = heading }
 
@@ -44,3 +45,5 @@ pub fn adjust_delay(relative: Relative, change: Int) {
 pub fn possible_bearings(relative: Relative) -> List<Heading>? {
   deduction.possible_bearings(@current, relative, try @notes.get(relative).delay)
 }
+
+pub fn place_pin(relative: Relative, bearing: Heading?) { @notes.get(relative).pin = bearing }

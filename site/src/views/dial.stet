@@ -15,6 +15,7 @@ pub view Dial() {
       <circle class="face" r={face_radius}/>
       <Markings/>
       for relative in Relative.all { <Ring relative={relative}/> }
+      <SweetSpot headings={play.promising else []}/>
       if play.is_aiming { <Question from={play.current.heading()} to={play.aim}/> }
       <Aerial degrees={polar.wound_degrees(play.current.path)}/>
       <circle class="hub" r="8"/>
@@ -30,6 +31,16 @@ view Markings() {
       Point { x, y } = polar.point(F64(heading), label_radius)
       <text class="marking" x={x} y={y}>{compass.label(heading)}</text>
     }
+  }
+}
+
+view SweetSpot(headings: [Heading]) {
+  for heading in headings {
+    <path
+      class="sweet"
+      data-degrees={compass.degrees(heading)}
+      d={polar.wedge(F64(heading) - 0.47, F64(heading) + 0.47, face_radius)}
+    />
   }
 }
 

@@ -18,7 +18,7 @@ h3 { align-self: center; margin: 0; font: 700 1.1rem var(--font-heading) }
   font-weight: 700;
 }
 
-button {
+button, select {
   height: 100%;
   min-width: 0;
   min-height: 0;
@@ -29,3 +29,5 @@ button {
   color: inherit;
   touch-action: manipulation;
 }
+
+select { background-image: none; appearance: none; font-size: 0.85rem; text-align: center; cursor: pointer }

@@ -1,10 +1,12 @@
 // The head of a relative's column in the log, where the player notes their guesses.
 import icons { Icon }
 import ../play
+import ../rules/compass
 import ../rules/family { Relative }
 
 pub view Guesses(relative: Relative) {
   live note = play.notes.get(relative)
+  live possible = play.possible_bearings(relative) else []
 
   <div class="guesses {relative.name}">
     <h3>{relative.title}</h3>
@@ -27,5 +29,18 @@ pub view Guesses(relative: Relative) {
         <Icon name={icons.plus}/>
       </button>
     </div>
+    <select
+      aria-label="{relative.title}'s transmitter"
+      value={@note.pin}
+      on.change={play.place_pin(relative, value)}
+    >
+      <option value="">"?"</option>
+      for bearing in 0..compass.notches {
+        <option value={bearing}>
+          {compass.label(bearing)}
+          if @possible.has(bearing) { " fits" }
+        </option>
+      }
+    </select>
   </div>
 }

@@ -11,7 +11,7 @@ live early_rows = play.current.neighborhood.drift.size - 1
 pub view Notebook() {
   <section class="notebook light" aria-label="Log" style.--early-rows={@early_rows}>
     <div class="heads">
-      <div class="legend"><h2>"Log"</h2><span>"Turns behind"</span></div>
+      <div class="legend"><h2>"Log"</h2><span>"Turns behind"</span><span>"Transmitter"</span></div>
       for relative in Relative.all { <Guesses relative={relative}/> }
     </div>
     <p class="origin early"><small>"from "</small>{compass.label(play.current.path[0])}</p>

@@ -1,13 +1,7 @@
-import test_tabs { BrowserTab, css }
-import ../helpers { guess_delay, heard, open_roof, play_five_turns }
+import test_tabs { css }
+import ../helpers { drawn_at, guess_delay, heard, open_roof, pin, play_five_turns }
 
 with test_tabs
-
-fn lit(tab: BrowserTab, name: Str) -> List<Int> {
-  List
-    .filled_by(24, notch => notch * 15)
-    .filter(degrees => tab.count(css(".ring.{name} .lit[data-degrees='{degrees}']")) == 1)
-}
 
 test "a ring is lit by the guessed delay, and never by the true one" {
   tab = open_roof()
@@ -15,11 +9,11 @@ test "a ring is lit by the guessed delay, and never by the true one" {
   expect tab.count(css(".lit")) == 0
   guess_delay(tab, "Gran", 1)
   guess_delay(tab, "Dad", 1)
-  expect lit(tab, "gran") == [195, 210, 225]
-  expect lit(tab, "dad").is_empty()
+  expect drawn_at(tab, ".gran .lit") == [195, 210, 225]
+  expect drawn_at(tab, ".dad .lit").is_empty()
   expect tab.texts(css(".caption")) == ["Nothing fits Dad at that delay", "How far behind is Pip?"]
   tab.click("Dad is further behind")
-  expect lit(tab, "dad") == [135]
+  expect drawn_at(tab, ".dad .lit") == [135]
 }
 
 test "a guess stays within the weather's delays, and can be taken back" {
@@ -45,4 +39,26 @@ test "a guess slides the shouts up beside the moves that they'd be about, and hi
   expect tab.bounding_boxes(css(".pip .shout")).map(box => box.y.round()) == rows[0..5]
   expect heard(tab, "pip") == "1 Better, 2 Better, 3 Better, 4 Better, 5 Same"
   expect tab.count(css(".pip .awaited")) == 4
+}
+
+test "three pins show where everyone would have a picture, if the pins were right" {
+  tab = open_roof()
+  pin(tab, "gran", 195)
+  pin(tab, "dad", 135)
+  expect drawn_at(tab, ".sweet").is_empty()
+  pin(tab, "pip", 120)
+  expect drawn_at(tab, ".sweet") == [135, 150, 165]
+  pin(tab, "pip", 0)
+  expect drawn_at(tab, ".sweet").is_empty()
+}
+
+test "a pin can be placed from the log, and a second click takes it out" {
+  tab = open_roof()
+  tab.type("Dad's transmitter", "90°")
+  expect drawn_at(tab, ".dad .mast") == [90]
+  pin(tab, "dad", 90)
+  expect drawn_at(tab, ".dad .mast").is_empty() and tab.value("Dad's transmitter") == ""
+  pin(tab, "dad", 90)
+  tab.type("Dad's transmitter", "?")
+  expect drawn_at(tab, ".dad .mast").is_empty()
 }
