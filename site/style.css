@@ -10,6 +10,7 @@
   --chalk: #f4efe2;
   --haze: #aab2d6;
   --ink: #2a2740;
+  --gold: #f5d76e;
   --better: #8fe3a8;
   --worse: #ff9d8f;
   --same: #ddd8cc;

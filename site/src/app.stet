@@ -1,7 +1,10 @@
+import widgets/dialog
+import ./play
 import ./views/controls { Controls }
 import ./views/dial { Dial }
 import ./views/house { House }
 import ./views/log { Notebook }
+import ./views/verdict { Verdict }
 
 view Page() {
   <div class="page dark">
@@ -9,10 +12,12 @@ view Page() {
     <main>
       <div class="downstairs"><House/></div>
       <div class="rooftop">
+        if play.current.is_bolted { <Verdict/> }
         <Dial/>
-        <Controls/>
+        if not play.current.is_bolted { <Controls/> }
       </div>
       <Notebook/>
     </main>
+    <dialog.ConfirmDialog/>
   </div>
 }

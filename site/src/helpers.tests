@@ -42,3 +42,8 @@ pub fn drawn_at(tab: BrowserTab, selector: Str) -> List<Int> {
     .filled_by(24, notch => notch * 15)
     .filter(degrees => tab.count(css("{selector}[data-degrees='{degrees}']")) > 0)
 }
+
+pub fn bolt(tab: BrowserTab) {
+  tab.click("Bolt it at {aim(tab)}°")
+  tab.click("Bolt it")
+}

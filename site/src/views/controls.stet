@@ -1,7 +1,23 @@
 // The buttons under the dial.
 import icons { Icon }
+import widgets/dialog
 import ../play
 import ../rules/compass
+
+action ask_to_bolt() {
+  skip if running
+
+  var detail = "That's final. You'll climb down and see their screens."
+  if play.is_aiming {
+    detail =
+      "You've aimed at {compass.label(play.aim)}, but haven't turned there. Bolting is final."
+  }
+
+  question = "Bolt the aerial at {compass.label(play.current.heading())}?"
+  if await dialog.confirm(question, detail: detail, accept: "Bolt it", decline: "Not yet") {
+    play.bolt()
+  }
+}
 
 pub view Controls() {
   <div class="controls">
@@ -17,5 +33,9 @@ pub view Controls() {
       </button>
     </div>
     <button on.click={play.hold()}><Icon name={icons.hand}/>"Hold it"</button>
+    <button on.click={ask_to_bolt()}>
+      <Icon name={icons.wrench}/>
+      "Bolt it at {compass.label(play.current.heading())}"
+    </button>
   </div>
 }

@@ -10,7 +10,7 @@ svg { display: block; width: 100% }
 .tick { stroke: var(--line); stroke-width: 2 }
 .marking { fill: var(--haze); font-size: 14px; text-anchor: middle; dominant-baseline: central }
 .hub { fill: var(--panel); stroke: var(--chalk); stroke-width: 4 }
-.sweet { fill: #f5d76e; opacity: 0.6 }
+.sweet { fill: var(--gold); opacity: 0.6 }
 .half { fill: var(--shout); opacity: 0.3 }
 .divide { stroke: var(--chalk); stroke-width: 2; stroke-dasharray: 6 5; pointer-events: none }
 .aim { fill: var(--night); stroke: var(--better); stroke-width: 4; stroke-linecap: round }

@@ -20,7 +20,7 @@ pub view Dial() {
       <Aerial degrees={polar.wound_degrees(play.current.path)}/>
       <circle class="hub" r="8"/>
     </svg>
-    <Knob/>
+    if not play.current.is_bolted { <Knob/> }
   </div>
 }
 

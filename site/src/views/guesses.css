@@ -31,3 +31,6 @@ button, select {
 }
 
 select { background-image: none; appearance: none; font-size: 0.85rem; text-align: center; cursor: pointer }
+
+.answer { align-content: center; margin: 0; border-radius: 5px; background: #fffb; font-size: 0.85rem }
+del { color: #a3271b }

@@ -6,41 +6,70 @@ import ../rules/family { Relative }
 
 pub view Guesses(relative: Relative) {
   live note = play.notes.get(relative)
-  live possible = play.possible_bearings(relative) else []
+  live truth = play.current.viewer(relative)
 
   <div class="guesses {relative.name}">
     <h3>{relative.title}</h3>
-    <div class="stepper">
-      <button
-        aria-label="{relative.title} is less far behind"
-        disabled={@note.delay is none}
-        on.click={play.adjust_delay(relative, -1)}
-      >
-        <Icon name={icons.minus}/>
-      </button>
-      <output>
-        if @note.delay is some(delay) { "{delay}" } else { "?" }
-      </output>
-      <button
-        aria-label="{relative.title} is further behind"
-        disabled={@note.delay == play.roof.weather.longest_delay}
-        on.click={play.adjust_delay(relative, 1)}
-      >
-        <Icon name={icons.plus}/>
-      </button>
-    </div>
-    <select
-      aria-label="{relative.title}'s transmitter"
-      value={@note.pin}
-      on.change={play.place_pin(relative, value)}
-    >
-      <option value="">"?"</option>
-      for bearing in 0..compass.notches {
-        <option value={bearing}>
-          {compass.label(bearing)}
-          if @possible.has(bearing) { " fits" }
-        </option>
-      }
-    </select>
+    if play.current.is_bolted {
+      <Answer guess={@note.delay.map(turns => "{turns}")} truth="{@truth.delay}"/>
+      <Answer
+        guess={@note.pin.map(pin => compass.label(pin))}
+        truth={compass.label(@truth.transmitter.bearing)}
+      />
+    } else {
+      <DelayStepper relative={relative}/>
+      <PinPicker relative={relative}/>
+    }
   </div>
+}
+
+view DelayStepper(relative: Relative) {
+  live delay = play.notes.get(relative).delay
+
+  <div class="stepper">
+    <button
+      aria-label="{relative.title} is less far behind"
+      disabled={@delay is none}
+      on.click={play.adjust_delay(relative, -1)}
+    >
+      <Icon name={icons.minus}/>
+    </button>
+    <output>
+      if @delay is some(turns) { "{turns}" } else { "?" }
+    </output>
+    <button
+      aria-label="{relative.title} is further behind"
+      disabled={@delay == play.roof.weather.longest_delay}
+      on.click={play.adjust_delay(relative, 1)}
+    >
+      <Icon name={icons.plus}/>
+    </button>
+  </div>
+}
+
+// This says in words what the relative's ring shows, and lets a keyboard place the pin.
+view PinPicker(relative: Relative) {
+  live possible = play.possible_bearings(relative) else []
+
+  <select
+    aria-label="{relative.title}'s transmitter"
+    value={play.notes.get(relative).pin}
+    on.change={play.place_pin(relative, value)}
+  >
+    <option value="">"?"</option>
+    for bearing in 0..compass.notches {
+      <option value={bearing}>
+        {compass.label(bearing)}
+        if @possible.has(bearing) { " fits" }
+      </option>
+    }
+  </select>
+}
+
+view Answer(guess: Text?, truth: Str) {
+  <p class="answer">
+    if guess is some(wrong) and wrong != truth { <del>{wrong}</del> " " }
+    <b>{truth}</b>
+    if guess == truth { " ✓" }
+  </p>
 }

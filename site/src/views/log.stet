@@ -47,7 +47,7 @@ view Moves() {
 
 // Sliding a strip up by the right delay puts each shout beside the move that it's about.
 view Strip(relative: Relative) {
-  live lift = play.notes.get(relative).delay else 0
+  live lift = play.shown_notes.get(relative).delay else 0
 
   <ol style.--lift={@lift} class="strip {relative.name}" aria-label="{relative.title}'s shouts">
     for turn, shouts in play.current.log key turn {

@@ -3,11 +3,11 @@
   stroke: var(--relative);
   stroke-width: 25;
   opacity: 0.12;
-  cursor: pointer;
   transition: opacity 0.4s;
 }
 
-.cell:hover { opacity: 0.3 }
+.open { cursor: pointer }
+.open .cell:not(.lit):hover { opacity: 0.3 }
 .cell.lit { opacity: 0.9 }
 .caption { fill: var(--relative); font-size: 16px; text-anchor: middle; pointer-events: none }
 

@@ -12,12 +12,13 @@ table radius(relative: Relative) -> F64 {
 
 pub view Ring(relative: Relative) {
   live possible = play.possible_bearings(relative)
-  live pin = play.notes.get(relative).pin
+  live pin = play.shown_notes.get(relative).pin
 
-  <g class="ring {relative.name}">
+  <g class="ring {relative.name}" class.open={not play.current.is_bolted}>
     for bearing in 0..notches {
       <path
         class="cell"
+        role="presentation"
         class.lit={@possible is some(bearings) and bearings.has(bearing)}
         data-degrees={compass.degrees(bearing)}
         d={polar.arc(F64(bearing) - 0.465, F64(bearing) + 0.465, radius(relative))}

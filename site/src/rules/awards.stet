@@ -1,0 +1,26 @@
+// The four stars that a bolted aerial can earn.
+import ./family { Relative, Trio }
+import ./game { Game }
+import ./neighborhood { suits_everyone }
+import ./notes { Note }
+
+pub table Award | title: Str {
+  pictures      | "Three pictures"
+  in_time       | "In time for the shows"
+  delays        | "Every delay right"
+  pins          | "Every pin right"
+}
+
+pub fn Award.is_earned(self, game: Game, notes: Trio<Note>, airtime: Int) -> Bool {
+  // A star shown any earlier would give the answer away.
+  claim if result { game.is_bolted }
+
+  if not game.is_bolted { return false }
+  has_pictures = suits_everyone(game.neighborhood.viewers, game.heading())
+  match self {
+    :pictures => has_pictures
+    :in_time => has_pictures and game.log.size <= airtime
+    :delays => Relative.all.all(who => notes.get(who).delay == game.viewer(who).delay)
+    :pins => Relative.all.all(who => notes.get(who).pin == game.viewer(who).transmitter.bearing)
+  }
+}

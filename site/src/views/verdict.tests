@@ -1,0 +1,72 @@
+import test_tabs { BrowserTab, css }
+import ../helpers { bolt, drawn_at, guess_delay, open_roof, pin, play_five_turns, turn_to }
+
+with test_tabs
+
+fn verdict(tab: BrowserTab) -> Text { tab.texts(css(".verdict h2, .verdict p")).join(" ") }
+
+fn stars(tab: BrowserTab) -> List<Text> { tab.texts(css(".earned")) }
+
+test "each star needs all three of its answers" {
+  (pips_delay, pips_pin, extra) = each(
+    (4, 240, "Every delay right, Every pin right"),
+    (3, 240, "Every pin right"),
+    (4, 225, "Every delay right"),
+  )
+  tab = open_roof()
+  play_five_turns(tab)
+  for (title, delay) in [("Gran", 1), ("Dad", 2), ("Pip", pips_delay)] {
+    guess_delay(tab, title, delay)
+  }
+
+  for (name, degrees) in [("gran", 195), ("dad", 135), ("pip", pips_pin)] {
+    pin(tab, name, degrees)
+  }
+
+  bolt(tab)
+  expect verdict(tab) == "Everyone has a picture! Bolted at 210° after 5 turns."
+  expect stars(tab).join(", ") == "Three pictures, In time for the shows, {extra}"
+}
+
+test "a miss names who has no picture, and says how far off it was" {
+  (degrees, expected) = each(
+    (225, "Dad is watching snow. Bolted at 225° after 1 turn, 15° from the gold."),
+    (90, "Gran and Pip are watching snow. Bolted at 90° after 1 turn, 105° from the gold."),
+    (0, "Snow on every channel. Bolted at 0° after 1 turn, 150° from the gold."),
+  )
+  tab = open_roof()
+  turn_to(tab, degrees)
+  bolt(tab)
+  expect verdict(tab) == expected and stars(tab).is_empty()
+}
+
+test "the fourteenth turn is in time, and the fifteenth is late" {
+  turns = each(14, 15)
+  tab = open_roof()
+  turn_to(tab, 195)
+  for _ in 1..turns { tab.click("Hold it") }
+  bolt(tab)
+  expect stars(tab).has("In time for the shows") == (turns == 14)
+}
+
+test "bolting asks first, and warns of a move that wasn't made" {
+  tab = open_roof()
+  tab.click("Aim clockwise")
+  tab.click("Bolt it at 300°")
+  expect tab.has_text(css("dialog"), "You've aimed at 315°, but haven't turned there.")
+  tab.click("Not yet")
+  expect tab.is_enabled("Turn to 315°") and verdict(tab) == ""
+}
+
+test "bolting reveals the truth beside the player's guesses, which can't be changed" {
+  tab = open_roof()
+  guess_delay(tab, "Gran", 1)
+  guess_delay(tab, "Dad", 3)
+  pin(tab, "pip", 90)
+  bolt(tab)
+  pin(tab, "pip", 240)
+  expect tab.texts(css(".answer")) == ["1 ✓", "195°", "3 2", "135°", "4", "90° 240°"]
+  expect ["gran", "dad", "pip"].flat_map(name => drawn_at(tab, ".{name} .mast")) == [195, 135, 240]
+  expect drawn_at(tab, ".sweet") == [195, 210]
+  expect not tab.is_visible("Hold it") and not tab.is_visible("Aim")
+}
