@@ -7,6 +7,8 @@ main {
   align-items: start;
 }
 
+main.bolted { grid-template-columns: minmax(0, 6fr) minmax(0, 5fr) 22rem; gap: 1.25rem }
+
 /* These stay in sight beside a log that has grown longer than the window. */
 .downstairs, .rooftop { position: sticky; top: 0.5rem }
 .rooftop { display: grid; gap: 0.75rem }

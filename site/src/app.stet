@@ -4,18 +4,20 @@ import ./views/controls { Controls }
 import ./views/dial { Dial }
 import ./views/house { House }
 import ./views/log { Notebook }
+import ./views/screens { ReplayControls, Screens }
 import ./views/verdict { Verdict }
 
 view Page() {
   <div class="page dark">
     <h1>"Better, Worse, Hold It"</h1>
-    <main>
-      <div class="downstairs"><House/></div>
-      <div class="rooftop">
-        if play.current.is_bolted { <Verdict/> }
-        <Dial/>
-        if not play.current.is_bolted { <Controls/> }
-      </div>
+    <main class.bolted={play.current.is_bolted}>
+      if play.current.is_bolted {
+        <div class="downstairs"><Screens/></div>
+        <div class="rooftop"><Verdict/><Dial/><ReplayControls/></div>
+      } else {
+        <div class="downstairs"><House/></div>
+        <div class="rooftop"><Dial/><Controls/></div>
+      }
       <Notebook/>
     </main>
     <dialog.ConfirmDialog/>

@@ -13,7 +13,14 @@ pub fn open_roof() -> BrowserTab { open_tab("/") }
 pub fn aim(tab: BrowserTab) -> Text { tab.attribute("Aim", "aria-valuenow") else "" }
 
 pub fn turn_to(tab: BrowserTab, degrees: Int) {
-  while aim(tab) != "{degrees}" { tab.click("Aim clockwise") }
+  from = aim(tab).to_int() else panic("the aim is a number")
+  nudge = if (degrees - from).floor_mod(360) <= 180 {
+    "Aim clockwise"
+  } else {
+    "Aim counterclockwise"
+  }
+
+  while aim(tab) != "{degrees}" { tab.click(nudge) }
 
   tab.click("Turn to {degrees}°")
 }

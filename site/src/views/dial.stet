@@ -1,5 +1,6 @@
 // The compass on which the player aims the aerial.
 import ../play
+import ../replay
 import ../rules/compass { Heading, half_circle, notches }
 import ../rules/family { Relative }
 import ./aerial { Aerial }
@@ -17,7 +18,7 @@ pub view Dial() {
       for relative in Relative.all { <Ring relative={relative}/> }
       <SweetSpot headings={play.promising else []}/>
       if play.is_aiming { <Question from={play.current.heading()} to={play.aim}/> }
-      <Aerial degrees={polar.wound_degrees(play.current.path)}/>
+      <Aerial degrees={polar.wound_degrees(replay.path_so_far)}/>
       <circle class="hub" r="8"/>
     </svg>
     if not play.current.is_bolted { <Knob/> }

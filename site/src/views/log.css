@@ -36,6 +36,8 @@ ol { margin: 0; padding: 0; list-style: none }
 li, .origin { display: flex; align-items: center; height: var(--row); margin: 0; font-size: 0.875rem }
 small { color: #5d586e; font-size: 0.7rem; font-weight: 400 }
 .moves small, .origin small { width: 1.9rem }
+.move[aria-current] { border-radius: 5px; background: var(--gold); box-shadow: -4px 0 var(--gold) }
+.late small { color: #a3271b; font-weight: 700 }
 .early { color: #5d586e; font-style: italic }
 
 .origin { border-bottom: 1px solid #ddd3b8 }

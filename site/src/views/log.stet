@@ -1,6 +1,7 @@
 // The notebook: a column of the aerial's moves, and beside it a paper strip of each relative's
 // shouts.
 import ../play
+import ../replay
 import ../rules/compass
 import ../rules/family { Relative }
 import ./guesses { Guesses }
@@ -29,9 +30,16 @@ view Moves() {
     for step in 1..@path.size {
       is_still = @path[step] == @path[step - 1]
       heading = compass.label(@path[step])
-      <li class="move" class.early={step <= @early_rows}>
-        if step > @early_rows {
-          <small>"{step - @early_rows} "</small>
+      turn = play.current.turn_at(step)
+      is_on_screen = play.current.is_bolted and step == replay.step
+      <li
+        class="move"
+        class.early={turn < 1}
+        class.late={turn > play.roof.weather.airtime}
+        aria-current={if is_on_screen { "step" }}
+      >
+        if turn >= 1 {
+          <small>"{turn} "</small>
           if is_still { <b>"hold"</b> } else { {heading} }
         } else {
           <small>"wind "</small>
@@ -39,7 +47,8 @@ view Moves() {
         }
       </li>
     }
-    for turn in play.current.log.size + 1..=play.roof.weather.airtime {
+    for turn in play.current.log.size + 1..=play.roof.weather.airtime
+        if not play.current.is_bolted {
       <li class="unplayed" aria-hidden="true"><small>{turn}</small></li>
     }
   </ol>
@@ -55,7 +64,10 @@ view Strip(relative: Relative) {
       <li class="shout {shout.name}"><small>"{turn + 1} "</small>{shout.word}</li>
     }
     for ahead in 1..=@lift {
-      <li class="awaited"><small>"{play.current.log.size + ahead} "</small>"to come"</li>
+      <li class="awaited">
+        <small>"{play.current.log.size + ahead} "</small>
+        if play.current.is_bolted { "unsaid" } else { "to come" }
+      </li>
     }
   </ol>
 }

@@ -1,0 +1,26 @@
+// Looking back over a finished game. A step is a position in the aerial's path.
+import ./play
+import ./rules/compass { Heading }
+
+const step_time = 800ms
+
+var rewound_to: Int? = none
+
+pub live last_step = play.current.path.size - 1
+pub live step = min(@rewound_to else @last_step, @last_step)
+pub live path_so_far: List<Heading> = play.current.path[..=@step]
+
+pub action run() {
+  skip if running
+
+  if @step == @last_step { @rewound_to = 0 }
+  while @step < @last_step {
+    await sleep(step_time)
+    @rewound_to = @step + 1
+  }
+}
+
+pub fn go_to(step: Int) {
+  run.stop()
+  @rewound_to = step
+}
