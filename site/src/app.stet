@@ -1,15 +1,17 @@
 import widgets/dialog
+import widgets/toasts
 import ./play
 import ./views/controls { Controls }
 import ./views/dial { Dial }
 import ./views/house { House }
 import ./views/log { Notebook }
+import ./views/masthead { Masthead }
 import ./views/screens { ReplayControls, Screens }
 import ./views/verdict { Verdict }
 
 view Page() {
   <div class="page dark">
-    <h1>"Better, Worse, Hold It"</h1>
+    <Masthead/>
     <main class.bolted={play.current.is_bolted}>
       if play.current.is_bolted {
         <div class="downstairs"><Screens/></div>
@@ -21,5 +23,6 @@ view Page() {
       <Notebook/>
     </main>
     <dialog.ConfirmDialog/>
+    <toasts.ToastList/>
   </div>
 }

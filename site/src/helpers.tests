@@ -8,7 +8,7 @@
 // The wind takes the aerial from 45° to 15°, 345°, 315° and 300°. Only 195° and 210° suit everyone.
 import test_tabs { BrowserTab, css, open_tab }
 
-pub fn open_roof() -> BrowserTab { open_tab("/") }
+pub fn open_roof() -> BrowserTab { open_tab("/?weather=breezy&roof=1") }
 
 pub fn aim(tab: BrowserTab) -> Text { tab.attribute("Aim", "aria-valuenow") else "" }
 

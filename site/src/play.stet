@@ -1,29 +1,39 @@
 // The game in progress, and all that the player can do to it.
+import router
+import storage
+import ./address
 import ./rules/awards { Award }
 import ./rules/compass { Heading, rotated }
 import ./rules/deduction
 import ./rules/family { Relative }
-import ./rules/game { Game }
-import ./rules/generator { Roof, generate }
+import ./rules/generator { Roof, generate, last_roof_number }
 import ./rules/neighborhood { Delay }
-import ./rules/notes { blank_notes, pinned_sweet_spot, true_notes }
+import ./rules/notes { Note, pinned_sweet_spot, true_notes }
+import ./rules/progress { Diary, Entry }
 
-pub var roof = Roof { weather: :breezy, number: 1 }
-pub var current = Game(generate(@roof))
-pub var notes = blank_notes
+live diary = storage.slot("diary", Diary {})
 
 // Lining up a move costs nothing. The aerial only goes there when the player takes the turn.
 var lined_up: Heading? = none
 
+pub live roof = address.roof
+live neighborhood = generate(@roof)
+pub live current = @diary.value.progress(@roof).resume(@neighborhood)
+pub live notes = @diary.value.progress(@roof).notes
+pub live earned = awards_on(@roof)
+
 pub live aim: Heading = @lined_up else @current.heading()
-pub live is_aiming = @aim != @current.heading()
+pub live is_aiming = not @current.is_bolted and @aim != @current.heading()
 
 // The dial and the log follow the player's notes until the aerial is bolted, and then the truth.
-pub live shown_notes = if @current.is_bolted { true_notes(@current.neighborhood) } else { @notes }
-pub live promising = pinned_sweet_spot(@current.neighborhood, @shown_notes)
+pub live shown_notes = if @current.is_bolted { true_notes(@neighborhood) } else { @notes }
+pub live promising = pinned_sweet_spot(@neighborhood, @shown_notes)
 
-pub live earned =
-  Award.all.filter(award => award.is_earned(@current, @notes, @roof.weather.airtime))
+task forget_aim {
+  restart on @roof
+
+  cancel_aim()
+}
 
 pub fn aim_at(heading: Heading) { @lined_up = heading }
 
@@ -38,19 +48,32 @@ pub fn turn() {
 pub fn hold() { take_turn(@current.heading()) }
 
 fn take_turn(heading: Heading) {
-  @current.turn_to(heading)
+  record(:turn(heading))
   cancel_aim()
 }
 
-pub fn bolt() {
-  @current.bolt()
-  cancel_aim()
-}
+pub fn bolt() { record(:bolt) }
 
 // Stepping down from one turn rubs the guess out.
 pub fn adjust_delay(relative: Relative, change: Int) {
-  turns = (@notes.get(relative).delay else 0) + change
-  @notes.get(relative).delay = Delay.of(min(turns, @roof.weather.longest_delay))
+  note = @notes.get(relative)
+  delay = Delay.of(min((note.delay else 0) + change, @roof.weather.longest_delay))
+  record(:note(relative, Note { ..note, delay }))
+}
+
+pub fn place_pin(relative: Relative, pin: Heading?) {
+  record(:note(relative, Note { ..@notes.get(relative), pin }))
+}
+
+fn record(entry: Entry) {
+  here = @roof
+  @diary.change(it => it.record(here, entry))
+}
+
+pub fn visit_random_roof() {
+  // Stepping on by less than a full lap can't land on the same roof.
+  number = (@roof.number + Random.below(last_roof_number - 1)) % last_roof_number + 1
+  router.push(address.link(Roof { ..@roof, number }))
 }
 
 // This is none until the player has guessed the relative's delay.
@@ -58,6 +81,8 @@ pub fn possible_bearings(relative: Relative) -> List<Heading>? {
   deduction.possible_bearings(@current, relative, try @shown_notes.get(relative).delay)
 }
 
-pub fn place_pin(relative: Relative, bearing: Heading?) {
-  if not @current.is_bolted { @notes.get(relative).pin = bearing }
+pub fn awards_on(played: Roof) -> List<Award> {
+  saved = @diary.value.progress(played)
+  game = saved.resume(generate(played))
+  Award.all.filter(award => award.is_earned(game, saved.notes, played.weather.airtime))
 }

@@ -10,6 +10,13 @@ pub live last_step = play.current.path.size - 1
 pub live step = min(@rewound_to else @last_step, @last_step)
 pub live path_so_far: List<Heading> = play.current.path[..=@step]
 
+task forget_place {
+  restart on play.roof
+
+  run.stop()
+  @rewound_to = none
+}
+
 pub action run() {
   skip if running
 

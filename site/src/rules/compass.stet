@@ -7,6 +7,8 @@ pub const degrees_per_notch = 360 / notches
 pub type Heading = Int where 0 <= it < notches
 pub type Gap = Int where 0 <= it <= half_circle
 
+pub const all_headings: List<Heading> = List.filled_by(notches, heading => heading)
+
 pub fn rotated(heading: Heading, clockwise: Int) -> Heading {
   (heading + clockwise).floor_mod(notches)
 }

@@ -42,8 +42,8 @@ fn turns_to_be_sure(roof: Roof) -> Int {
   while game.log.size < 40 {
     open = Relative.all.map(relative => theories(game, relative, roof.weather))
     if open.all(bearings => bearings.size == 1) { break }
-    choices: List<Heading> = List.filled_by(notches, heading => heading)
-    best = choices.min_by(to => open.sum(bearings => doubt_after(game, to, bearings))) else 0
+    best = compass.all_headings.min_by(to => open.sum(bearings => doubt_after(game, to, bearings)))
+      else 0
 
     // A hold now and then puts a marker in everyone's shouts.
     game.turn_to(if game.log.size % 9 == 1 { game.heading() } else { best })

@@ -1,4 +1,5 @@
 // The three relatives downstairs.
+import json { Json }
 
 pub table Relative | title: Str | show: Str {
   gran             | "Gran"     | "the football"
@@ -8,6 +9,8 @@ pub table Relative | title: Str | show: Str {
 
 // One value for each relative.
 pub data Trio<T> { gran: T, dad: T, pip: T }
+
+pub Trio<T: Json> is Json
 
 pub fn Trio.get(self, relative: Relative) -> edit T {
   match relative {

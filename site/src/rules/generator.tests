@@ -33,3 +33,9 @@ test "a neighborhood with no heading for everyone is refused" {
   expect Neighborhood.checked(Trio { gran: north, dad: north, pip: east }, [0, 0]) is not none
   expect Neighborhood.checked(Trio { gran: north, dad: north, pip: too_far }, [0, 0]) is none
 }
+
+test "a roof stays as it was, since saved games and links name it only by its number" {
+  made = generate(Roof { weather: :gale, number: 2 })
+  expect made.drift == [17, 15, 12, 6, 2, 7]
+  expect made.viewers.pip == Viewer { transmitter: Transmitter { bearing: 22, reach: 3 }, delay: 5 }
+}

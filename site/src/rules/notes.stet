@@ -1,10 +1,13 @@
 // What the player believes about each relative.
+import json { Json }
 import ./compass { Heading }
 import ./family { Relative, Trio }
 import ./neighborhood { Delay, Neighborhood, Viewer, sweet_spot }
 
 // `pin` is where the player has marked the transmitter.
 pub data Note { delay: Delay? = none, pin: Heading? = none }
+
+pub Note is Json
 
 pub const blank_notes = Trio { gran: Note {}, dad: Note {}, pip: Note {} }
 

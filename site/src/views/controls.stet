@@ -1,6 +1,7 @@
 // The buttons under the dial.
 import icons { Icon }
 import widgets/dialog
+import widgets/toasts
 import ../play
 import ../rules/compass
 
@@ -13,9 +14,17 @@ action ask_to_bolt() {
       "You've aimed at {compass.label(play.aim)}, but haven't turned there. Bolting is final."
   }
 
-  question = "Bolt the aerial at {compass.label(play.current.heading())}?"
-  if await dialog.confirm(question, detail: detail, accept: "Bolt it", decline: "Not yet") {
+  heading = play.current.heading()
+  question = "Bolt the aerial at {compass.label(heading)}?"
+  if not await dialog.confirm(question, detail: detail, accept: "Bolt it", decline: "Not yet") {
+    return
+  }
+
+  // Another tab may have turned the aerial while the question was open.
+  if play.current.heading() == heading {
     play.bolt()
+  } else {
+    toasts.show("The aerial has moved, so it wasn't bolted.")
   }
 }
 

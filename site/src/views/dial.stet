@@ -26,7 +26,7 @@ pub view Dial() {
 }
 
 view Markings() {
-  for heading in 0..notches {
+  for heading in compass.all_headings {
     <path class="tick" d="M 0 {-face_radius} v 7" transform="rotate({compass.degrees(heading)})"/>
     if heading % 2 == 0 {
       Point { x, y } = polar.point(F64(heading), label_radius)

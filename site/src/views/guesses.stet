@@ -57,7 +57,7 @@ view PinPicker(relative: Relative) {
     on.change={play.place_pin(relative, value)}
   >
     <option value="">"?"</option>
-    for bearing in 0..compass.notches {
+    for bearing in compass.all_headings {
       <option value={bearing}>
         {compass.label(bearing)}
         if @possible.has(bearing) { " fits" }

@@ -1,6 +1,6 @@
 // A ring round the dial for each relative, lit wherever their transmitter could be.
 import ../play
-import ../rules/compass { Heading, notches }
+import ../rules/compass { Heading }
 import ../rules/family { Relative }
 import ./polar
 
@@ -15,7 +15,7 @@ pub view Ring(relative: Relative) {
   live pin = play.shown_notes.get(relative).pin
 
   <g class="ring {relative.name}" class.open={not play.current.is_bolted}>
-    for bearing in 0..notches {
+    for bearing in compass.all_headings {
       <path
         class="cell"
         role="presentation"

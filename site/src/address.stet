@@ -1,0 +1,23 @@
+// The address says which roof is being played, so a link to it shares the puzzle.
+import locale
+import router
+import time
+import ./rules/generator { Roof, RoofNumber, Weather, last_roof_number }
+
+const first_day = time.Date { year: 2027, month: 1, day: 1 }
+
+// This is read once, so that midnight doesn't change the roof under a player's feet.
+pub var todays_number = number_for(locale.local_date(Clock.now()) else first_day)
+
+pub live roof = Roof {
+  weather: Weather.from_name(router.query("weather") else "") else :calm,
+  number: asked_number() else @todays_number,
+}
+
+fn asked_number() -> RoofNumber? { RoofNumber.of(try (try router.query("roof")).to_int()) }
+
+fn number_for(day: time.Date) -> RoofNumber {
+  (day.day_number() - first_day.day_number()).floor_mod(last_roof_number) + 1
+}
+
+pub fn link(to: Roof) -> Href { "?weather={to.weather.name}&roof={to.number}" }

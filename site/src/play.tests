@@ -1,0 +1,88 @@
+import test_tabs { css, open_blank_tab, open_tab, wait }
+import ./helpers { drawn_at, guess_delay, heard, open_roof, pin, play_five_turns, turn_to }
+
+with test_tabs
+
+test "a reload keeps the log, the notes and the bolt" {
+  tab = open_roof()
+  play_five_turns(tab)
+  guess_delay(tab, "Dad", 2)
+  pin(tab, "pip", 90)
+  tab.reload()
+  expect heard(tab, "dad") == "1 Worse, 2 Better, 3 Better, 4 Same, 5 Same"
+  expect drawn_at(tab, ".lit") == [135] and drawn_at(tab, ".mast") == [90]
+  helpers.bolt(tab)
+  tab.reload()
+  expect tab.is_visible("Everyone has a picture!")
+  expect tab.texts(css("nav a")) == ["Calm", "Breezy 2★", "Gale"]
+}
+
+test "each roof and weather has its own game, and an aim doesn't follow the player" {
+  tab = open_roof()
+  tab.click("Hold it")
+  tab.click("Aim clockwise")
+  tab.click(each("Gale", "New roof", "Today's"))
+  expect tab.count(css(".shout")) == 0 and tab.is_disabled("Drag the aerial to aim")
+  tab.back()
+  expect heard(tab, "dad") == "1 Worse"
+}
+
+test "an address that names no real roof opens today's" {
+  tab = open_tab(each("/", "/?roof=0", "/?roof=10000", "/?weather=fog&roof=x"))
+
+  // The tests' clock starts on March 1, 2027.
+  expect tab.is_visible("Today's roof, no. 60")
+  expect tab.texts(css("nav [aria-current]")) == ["Calm"]
+  wait(24h)
+  expect tab.is_visible("Today's roof, no. 60")
+}
+
+test "two tabs on one roof write the same log" {
+  (first, second) = (open_roof(), open_roof())
+  turn_to(first, 180)
+  second.click("Hold it")
+  turn_to(first, 90)
+  for tab in [first, second] { expect heard(tab, "gran") == "1 Better, 2 Better, 3 Same" }
+}
+
+test "the aerial isn't bolted if it moved while the question was open" {
+  (first, second) = (open_roof(), open_roof())
+  first.click("Bolt it at 300°")
+  turn_to(second, 315)
+  first.click("Bolt it")
+  expect first.is_visible("Bolt it at 315°")
+}
+
+test "going back while the question is open doesn't bolt another roof" {
+  tab = open_roof()
+  tab.click("Gale")
+  tab.click("Bolt it at 345°")
+  tab.back()
+  expect tab.count(css("dialog")) == 0
+  expect tab.is_visible("Bolt it at 300°")
+}
+
+test "a replay doesn't carry over to the next roof" {
+  tab = open_roof()
+  helpers.bolt(tab)
+  tab.click("Replay")
+  tab.click("Gale")
+  tab.click("Hold it")
+  helpers.bolt(tab)
+  expect tab.is_visible("Turn 1, 345°") and tab.is_visible("Replay")
+}
+
+test "the game goes on when nothing can be saved" {
+  tab = open_roof()
+  tab.set_storage_full(true)
+  play_five_turns(tab)
+  expect heard(tab, "dad") == "1 Worse, 2 Better, 3 Better, 4 Same, 5 Same"
+}
+
+test "a save with an impossible heading is set aside" {
+  (heading, shouts) = each((23, 3), (24, 0))
+  tab = open_blank_tab()
+  tab.store(:local, "diary", `{"roofs":{"breezy-1":{"turns":[` + "{heading}" + `]}}}`)
+  tab.visit("/?weather=breezy&roof=1")
+  expect tab.count(css(".shout")) == shouts
+}

@@ -1,0 +1,56 @@
+// What's saved of a game. The shouts aren't, since playing the turns again gives the same ones. So
+// not even a hand-edited save can put a false shout in the log.
+import json { Json }
+import ./compass { Heading }
+import ./family { Relative, Trio }
+import ./game { Game }
+import ./generator { Roof }
+import ./neighborhood { Neighborhood }
+import ./notes { Note, blank_notes }
+
+pub type Progress {
+  turns: List<Heading> = [],
+  is_bolted: Bool = false,
+  pub readonly notes: Trio<Note> = blank_notes,
+}
+
+pub Progress is Json
+
+// Once the aerial is bolted, nothing more is written down.
+pub type Entry = turn(Heading) | note(Relative, Note) | bolt
+
+pub fn Progress.record(edit self, entry: Entry) {
+  claim if old @is_bolted { identical(self, old self) }
+  claim @turns[..old @turns.size] == old @turns
+
+  if @is_bolted { return }
+  match entry {
+    :turn(heading) => @turns.push(heading)
+    :note(relative, note) => @notes.get(relative) = note
+    :bolt => @is_bolted = true
+  }
+}
+
+pub fn Progress.resume(self, neighborhood: Neighborhood) -> Game {
+  claim identical(result.neighborhood, neighborhood)
+  claim result.path == neighborhood.drift + @turns and result.is_bolted == @is_bolted
+
+  var game = Game(neighborhood)
+  for heading in @turns { game.turn_to(heading) }
+
+  if @is_bolted { game.bolt() }
+  game
+}
+
+// The player's progress on every roof that they've tried.
+pub data Diary { roofs: Map<Text, Progress> = Map() }
+
+pub Diary is Json
+
+fn key(roof: Roof) -> Text { "{roof.weather.name}-{roof.number}" }
+
+pub fn Diary.progress(self, roof: Roof) -> Progress { @roofs.get(key(roof)) else Progress {} }
+
+pub fn Diary.record(edit self, roof: Roof, entry: Entry) {
+  @roofs.get_or_insert(key(roof), Progress {}).record(entry)
+}
