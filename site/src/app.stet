@@ -1,6 +1,7 @@
 import widgets/dialog
 import widgets/toasts
 import ./play
+import ./views/coach { Coach }
 import ./views/controls { Controls }
 import ./views/dial { Dial }
 import ./views/house { House }
@@ -18,7 +19,7 @@ view Page() {
         <div class="rooftop"><Verdict/><Dial/><ReplayControls/></div>
       } else {
         <div class="downstairs"><House/></div>
-        <div class="rooftop"><Dial/><Controls/></div>
+        <div class="rooftop"><Coach/><Dial/><Controls/></div>
       }
       <Notebook/>
     </main>
