@@ -20,6 +20,9 @@
 
 html, body { background: var(--night); color: var(--chalk) }
 
+:where(button:not(.primary, .ghost, .plain)) { background: var(--panel); border-color: var(--line) }
+:where(button:not(.primary, .plain):enabled:hover) { background: var(--line) }
+
 .gran { --relative: #c9a2ff }
 .dad { --relative: #ffc45e }
 .pip { --relative: #6fd3ff }

@@ -8,5 +8,3 @@
 
 .aiming { display: grid; grid-column: 1 / -1; grid-template-columns: auto 1fr auto; gap: inherit }
 button { min-height: 2.75rem; font-size: 1rem; touch-action: manipulation }
-button:not(.primary) { background: var(--panel); border-color: var(--line) }
-button:not(.primary):enabled:hover { background: var(--line) }

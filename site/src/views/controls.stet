@@ -5,7 +5,7 @@ import widgets/toasts
 import ../play
 import ../rules/compass
 
-action ask_to_bolt() {
+pub action ask_to_bolt() {
   skip if running
 
   var detail = "That's final. You'll climb down and see their screens."

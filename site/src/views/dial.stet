@@ -73,6 +73,7 @@ view Knob() {
   }
 
   <div
+    id="knob"
     class="knob"
     role="slider"
     tabindex="0"
@@ -80,6 +81,9 @@ view Knob() {
     aria-valuemin="0"
     aria-valuemax={compass.degrees(notches - 1)}
     aria-valuenow={compass.degrees(play.aim)}
+    on.keydown.enter={play.turn()}
+    on.keydown.up.prevent={play.nudge_aim(1)}
+    on.keydown.down.prevent={play.nudge_aim(-1)}
     on.pointerdown={
       @is_held = event.button == 0
       if @is_held { follow(event) }

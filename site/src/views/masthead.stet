@@ -3,6 +3,7 @@ import icons { Icon }
 import ../address
 import ../play
 import ../rules/generator { Roof, Weather }
+import ./help { Help }
 
 pub view Masthead() {
   live is_todays = play.roof.number == address.todays_number
@@ -23,6 +24,7 @@ pub view Masthead() {
     <button class="ghost" on.click={play.visit_random_roof()}>
       <Icon name={icons.shuffle}/>"New roof"
     </button>
+    <Help/>
   </header>
 }
 

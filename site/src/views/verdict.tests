@@ -70,3 +70,15 @@ test "bolting reveals the truth beside the player's guesses, which can't be chan
   expect drawn_at(tab, ".sweet") == [195, 210]
   expect not tab.is_visible("Hold it") and not tab.is_visible("Aim")
 }
+
+test "a win can be shared by a link to the same roof, and leads on to harder weather" {
+  tab = open_roof()
+  turn_to(tab, 210)
+  bolt(tab)
+  tab.click("Copy result")
+  copied = tab.copied() else ""
+  expect copied.starts_with("Better, Worse, Hold It: roof 1, breezy\n★★☆☆ in 1 turn\nhttp")
+  expect copied.ends_with("/?weather=breezy&roof=1")
+  tab.click("Next: Gale")
+  expect tab.address() == "/?weather=gale&roof=1"
+}
