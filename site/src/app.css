@@ -11,4 +11,21 @@ main.bolted { grid-template-columns: minmax(0, 6fr) minmax(0, 5fr) 22rem; gap: 1
 
 /* These stay in sight beside a log that has grown longer than the window. */
 .downstairs, .rooftop { position: sticky; top: 0.5rem }
-.rooftop { display: grid; gap: 0.75rem }
+.rooftop { --around-dial: 18rem; display: grid; gap: 0.75rem }
+.bolted .rooftop { --around-dial: 20rem }
+
+@media (max-width: 70rem) {
+  main, main.bolted { grid-template: auto 1fr / minmax(0, 1fr) 23rem; gap: 0.75rem 1.25rem }
+  .downstairs { position: static }
+  .rooftop { grid-area: 1 / 1 / span 2 }
+}
+
+@media (max-width: 44rem) {
+  .page { padding-inline: 0.6rem }
+  main, main.bolted { grid-template: none / minmax(0, 1fr) }
+  .rooftop { position: static; grid-area: auto }
+
+  /* The screens come straight after the verdict and its slider, and the dial waits below them. */
+  .bolted .rooftop { display: contents }
+  .bolted .rooftop > :global(:not(.dial)) { order: -1 }
+}

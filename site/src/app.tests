@@ -1,5 +1,5 @@
-import test_tabs { css }
-import ./helpers { aim, heard, open_roof, play_five_turns }
+import test_tabs { css, open_blank_tab }
+import ./helpers { aim, bolt, heard, open_roof, play_five_turns }
 
 with test_tabs
 
@@ -61,4 +61,31 @@ test "each room shows that relative's latest shout" {
   expect tab.texts(css(".bubble")) == ["Better!", "Worse!", "Better!"]
   tab.click("Hold it")
   expect tab.texts(css(".bubble")) == ["Same!", "Better!", "Better!"]
+}
+
+test "the page fits a narrow screen, before and after bolting" {
+  set_time_limit(120s)
+  tab = open_roof()
+  tab.set_reduced_motion(true)
+  tab.resize(each(340, 768), 800)
+  tab.click("Hold it")
+  expect not tab.overflows_horizontally(css("html"))
+  bolt(tab)
+  expect not tab.overflows_horizontally(css("html"))
+}
+
+test "an interrupted touch leaves the aim where the aerial is" {
+  tab = open_blank_tab()
+  tab.add_touch_screen()
+  tab.visit("/?weather=breezy&roof=1")
+  middle = tab.bounding_box("Aim").width / 2.0
+  tab.finger_down("Aim", middle + 50.0, middle)
+  expect aim(tab) == "90"
+  tab.cancel_touch()
+  expect aim(tab) == "300"
+}
+
+test "random clicks and keys break nothing" {
+  set_time_limit(120s)
+  open_roof().run_random_steps(200)
 }

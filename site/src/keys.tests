@@ -25,7 +25,7 @@ test "Escape puts the aim back, and a key that's held down takes one turn" {
 test "keys take no turns while the rules are open" {
   tab = open_roof()
   tab.click("How to play")
-  expect tab.is_visible("Gale: delays up to 5, 1 winning heading, 13 turns")
+  expect tab.is_visible("Gale: up to 5 turns behind, 1 winning heading, 13 turns")
   tab.press("h")
   tab.click("Back to the roof")
   expect tab.count(css(".shout")) == 0

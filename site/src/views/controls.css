@@ -8,3 +8,6 @@
 
 .aiming { display: grid; grid-column: 1 / -1; grid-template-columns: auto 1fr auto; gap: inherit }
 button { min-height: 2.75rem; font-size: 1rem; touch-action: manipulation }
+
+/* While it can't be pressed, this button is an instruction, and has to stay readable. */
+.primary:disabled { border: 1px dashed var(--haze); background: none; color: var(--chalk); opacity: 1 }

@@ -1,6 +1,6 @@
 .dial {
   position: relative;
-  width: min(100%, max(21rem, 100dvh - 19rem));
+  width: min(100%, max(21rem, 100dvh - var(--around-dial)));
   margin-inline: auto;
   user-select: none;
 }

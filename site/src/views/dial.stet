@@ -8,7 +8,7 @@ import ./polar { Point }
 import ./rings { Ring }
 
 const face_radius = 124.0
-const label_radius = 237.0
+const label_radius = 239.0
 
 pub view Dial() {
   <div class="dial">

@@ -43,14 +43,15 @@ view Rules() {
     <li>
       <b>"Bolt it. "</b>
       "A pin's arc shows where that channel could be watched. Where all three overlap, the dial "
-      "turns gold. Turn there, and bolt the aerial before the shows start."
+      "turns gold. Turn there, and bolt the aerial before the shows start. There are stars for "
+      "the right delays and pins too."
     </li>
   </ol>
   <ul>
     for weather in Weather.all {
       <li>
         <b>"{weather.title}: "</b>
-        "delays up to {weather.longest_delay}, "
+        "up to {weather.longest_delay} turns behind, "
         "{weather.leeway.with_noun("winning heading", "winning headings")}, {weather.airtime} turns"
       </li>
     }

@@ -1,4 +1,11 @@
-.house { overflow: hidden; border-radius: 14px; background: #191a3a }
+/* The width is limited so that all three floors fit in a short window. */
+.house {
+  max-width: max(18rem, (100dvh - 5rem) * 0.54);
+  margin-inline: auto;
+  overflow: hidden;
+  border-radius: 14px;
+  background: #191a3a;
+}
 
 .rooms {
   display: grid;
@@ -56,3 +63,14 @@ p { position: absolute; margin: 0 }
 .pip .bubble { --wait: 0.2s }
 
 @keyframes pop { from { scale: 0 } }
+
+/* On a small screen the rooms go side by side, so that the shouts stay near the dial. */
+@media (max-width: 70rem) {
+  .house { max-width: 24rem }
+  .rooms { grid-template-columns: repeat(3, minmax(0, 1fr)); gap: 0.3rem; margin: 0; padding: 0.3rem }
+  svg { aspect-ratio: 8 / 7 }
+  .who { right: 0.4rem }
+  .who span { display: none }
+  .bubble { top: auto; bottom: 0.4rem; left: 22%; font-size: 1rem }
+  .bubble::before { inset: -0.45em auto auto 1.2em; height: 0.5em; clip-path: polygon(40% 0, 100% 100%, 0 100%) }
+}

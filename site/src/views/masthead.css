@@ -8,3 +8,14 @@ nav a { padding: 0.3rem 0.8rem; border-radius: inherit; color: var(--haze); text
 nav a:hover { color: var(--chalk) }
 nav a[aria-current] { background: var(--line); color: var(--chalk) }
 nav small { color: var(--gold) }
+
+@media (max-width: 44rem) {
+  header { column-gap: 0.25rem }
+  h1 { margin-right: auto; font-size: 1.35rem }
+  .roof { margin: 0; font-size: 0.8rem }
+  nav { margin-right: auto }
+
+  /* Only the icons show, and screen readers still get the words. */
+  header > :global(button) { gap: 0; width: 2.5rem; height: 2.5rem; padding: 0; font-size: 0 }
+  header > :global(button svg) { width: 1.25rem; height: 1.25rem }
+}

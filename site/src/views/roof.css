@@ -25,3 +25,7 @@
 
 @keyframes flutter { to { rotate: 12deg } }
 @keyframes blow { to { stroke-dashoffset: -400 } }
+
+@media (max-width: 70rem) {
+  .scene { aspect-ratio: 360 / 192 }
+}

@@ -11,7 +11,7 @@ pub view RoofScene() {
   <svg
     class="scene {play.roof.weather.name}"
     viewBox="0 0 360 220"
-    preserveAspectRatio="xMidYMid slice"
+    preserveAspectRatio="xMidYMin slice"
     aria-hidden="true"
   >
     <Sky darkness={@darkness}/>

@@ -19,12 +19,12 @@
 
 h3, p { margin: 0 }
 h3 { color: var(--relative); font: 700 1.1rem var(--font-heading) }
-.remark { margin-bottom: 0.4rem; font-size: 0.8rem }
+.remark { min-height: 2lh; margin-bottom: 0.25rem; font-size: 0.85rem; line-height: 1.25 }
 .reading { padding-block: 0.2rem; font-size: 0.8rem; text-align: center }
 .reading::before { content: "● " / ""; color: var(--worse) }
 .watchable .reading::before { color: var(--better) }
 
-.filmstrip { display: grid; grid-template-columns: repeat(auto-fill, minmax(2.1rem, 1fr)); gap: 4px }
+.filmstrip { display: grid; grid-template-columns: repeat(5, minmax(0, 1fr)); gap: 4px }
 .frame { display: block; min-height: 0; padding: 0; border-radius: 4px; cursor: pointer }
 .frame:not(.watchable) > :global(*) { opacity: 0.6 }
 .frame[aria-current] { outline: 2px solid var(--gold); outline-offset: 1px }
