@@ -1,4 +1,5 @@
 // The four stars that a bolted aerial can earn.
+import ./compass { gap }
 import ./family { Relative, Trio }
 import ./game { Game }
 import ./neighborhood { suits_everyone }
@@ -14,6 +15,12 @@ pub table Award | title: Str {
 pub fn Award.is_earned(self, game: Game, notes: Trio<Note>, airtime: Int) -> Bool {
   // A star shown any earlier would give the answer away.
   claim if result { game.is_bolted }
+  claim if self == :pictures and game.is_bolted {
+    result == every who: Relative {
+      transmitter = game.viewer(who).transmitter
+      gap(game.heading(), transmitter.bearing) <= transmitter.reach
+    }
+  }
 
   if not game.is_bolted { return false }
   has_pictures = suits_everyone(game.neighborhood.viewers, game.heading())

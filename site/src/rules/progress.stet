@@ -22,6 +22,7 @@ pub type Entry = turn(Heading) | note(Relative, Note) | bolt
 pub fn Progress.record(edit self, entry: Entry) {
   claim if old @is_bolted { identical(self, old self) }
   claim @turns[..old @turns.size] == old @turns
+  claim if entry is :turn(heading) and not old @is_bolted { @turns == old @turns + [heading] }
 
   if @is_bolted { return }
   match entry {
@@ -40,6 +41,21 @@ pub fn Progress.resume(self, neighborhood: Neighborhood) -> Game {
 
   if @is_bolted { game.bolt() }
   game
+}
+
+// The page makes its game afresh after every entry, and that loses and changes no shout.
+pub proof fn recording_keeps_the_log(earlier: Progress, entry: Entry, neighborhood: Neighborhood) {
+  spec before = earlier.resume(neighborhood).log
+  spec after = with_entry(earlier, entry).resume(neighborhood).log
+  claim before.size <= after.size
+  claim every turn in 0..before.size {
+    every relative: Relative { after[turn].get(relative) == before[turn].get(relative) }
+  }
+}
+
+fn with_entry(take progress: Progress, entry: Entry) -> Progress {
+  progress.record(entry)
+  progress
 }
 
 // The player's progress on every roof that they've tried.

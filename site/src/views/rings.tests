@@ -62,3 +62,19 @@ test "a pin can be placed from the log, and a second click takes it out" {
   tab.type("Dad's transmitter", "?")
   expect drawn_at(tab, ".dad .mast").is_empty()
 }
+
+test "a pin's arc covers the cells within that channel's reach" {
+  tab = open_roof()
+  pin(tab, "pip", 0)
+
+  // Pip's reach is 45°, and the arc runs on to the edge of the last cell, at 51.75°.
+  expect tab.attribute(css(".reach"), "d") == "M -102.1 -80.5 A 130 130 0 0 1 102.1 -80.5"
+}
+
+test "the log's list of bearings marks the ones that fit" {
+  tab = open_roof()
+  play_five_turns(tab)
+  guess_delay(tab, "Dad", 2)
+  tab.type("Dad's transmitter", "135° fits")
+  expect drawn_at(tab, ".dad .mast") == [135]
+}

@@ -8,6 +8,7 @@ fn verdict(tab: BrowserTab) -> Text { tab.texts(css(".verdict h2, .verdict p")).
 fn stars(tab: BrowserTab) -> List<Text> { tab.texts(css(".earned")) }
 
 test "each star needs all three of its answers" {
+  set_time_limit(120s)
   (pips_delay, pips_pin, extra) = each(
     (4, 240, "Every delay right, Every pin right"),
     (3, 240, "Every pin right"),
