@@ -1,11 +1,13 @@
 import test_tabs { css, open_blank_tab }
-import ./helpers { aim, bolt, heard, open_roof, play_five_turns }
+import ./helpers { aim, bolt, drawn_at, heard, open_roof, play_five_turns }
 
 with test_tabs
 
 test "the log has every move, and each relative's late shouts" {
   tab = open_roof()
   play_five_turns(tab)
+  expect tab.texts(css(".origin")) == ["from 45°"]
+  expect drawn_at(tab, ".dial .aerial") == [210] and drawn_at(tab, ".house .aerial") == [210]
   expect tab.texts(css(".move")).join(", ")
     == "wind 15°, wind 345°, wind 315°, wind 300°, 1 180°, 2 hold, 3 90°, 4 270°, 5 210°"
   expect heard(tab, "gran") == "1 Better, 2 Better, 3 Same, 4 Worse, 5 Better"
@@ -52,6 +54,7 @@ test "the green half of the dial is the side that the aerial is moving toward" {
   // From 300° to 240°, that's from due west, counterclockwise through south, to due east.
   expect tab.attribute(css(".half.better"), "d")
     == "M -124.0 0.0 A 124 124 0 0 0 124.0 -0.0 L 0 0 Z"
+  expect tab.attribute(css(".divide"), "d") == "M -222.0 0.0 L 222.0 -0.0"
 }
 
 test "each room shows that relative's latest shout" {

@@ -19,6 +19,9 @@ test "the screens open on the bolted heading, with a frame for every position" {
   expect tab.texts(css(".reading"))
     == ["Picture, 90% signal", "Picture, 60% signal", "Picture, 74% signal"]
   expect tab.count(css(".frame")) == 30
+  expect tab.count(css(".frame:not(.watchable) .lost")) == 21
+  expect tab.count(css(".frame.watchable .lost")) == 0
+  expect tab.count(css(".gran .frame .ball, .dad .frame .fish, .pip .frame .flame")) == 30
   expect ["gran", "dad", "pip"].map(name => tab.count(css(".{name} .frame.watchable"))) == [3, 4, 2]
 }
 
