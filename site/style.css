@@ -19,6 +19,7 @@
 }
 
 html, body { background: var(--night); color: var(--chalk) }
+dialog, .toast { background: var(--panel) }
 
 :where(button:not(.primary, .ghost, .plain)) { background: var(--panel); border-color: var(--line) }
 :where(button:not(.primary, .plain):enabled:hover) { background: var(--line) }

@@ -1,4 +1,4 @@
-.help { width: 36rem; background: var(--panel) }
+.help { width: 36rem }
 h2 { outline: none; font: italic 700 1.5rem var(--font-heading) }
 ol { display: grid; gap: 0.5rem }
 ol b { color: var(--gold) }
