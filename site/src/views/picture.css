@@ -18,5 +18,5 @@ svg { display: block; width: 100%; height: auto }
 @keyframes tear { 80% { transform: none } 86% { transform: skewX(14deg) translateY(-9%) } }
 @keyframes shoot { to { translate: 56px -28px } }
 @keyframes swim { to { translate: -14px 9px } }
-@keyframes climb { to { stroke-dashoffset: -40 } }
+@keyframes climb { to { translate: 0 40px } }
 @keyframes burn { to { scale: 0.85 0.9 } }

@@ -78,7 +78,7 @@ view Reef() {
 
 view Launch() {
   <rect width="160" height="120" fill="#2b1d6b"/>
-  <path class="stars" d="M 14 -8 V 130 M 38 -30 V 130 M 108 -17 V 130 M 148 -36 V 130"/>
+  <path class="stars" d="M 14 -48 V 130 M 38 -70 V 130 M 108 -57 V 130 M 148 -76 V 130"/>
   <circle cx="130" cy="26" r="13" fill="#fff3cf"/>
   <circle cx="20" cy="190" r="96" fill="#3fa9f5"/>
   <g transform="translate(80 56) rotate(28)">

@@ -24,7 +24,7 @@
 .calm .wind { display: none }
 
 @keyframes flutter { to { rotate: 12deg } }
-@keyframes blow { to { stroke-dashoffset: -400 } }
+@keyframes blow { from { translate: -400px } to { translate: 480px } }
 
 @media (max-width: 70rem) {
   .scene { aspect-ratio: 360 / 192 }
