@@ -52,7 +52,9 @@ fn turns_to_be_sure(roof: Roof) -> Int {
   game.log.size
 }
 
-test "a careful player can be sure of everything, usually in time" (weather: Weather) {
+test "a careful player can be sure of everything, usually in time" {
+  set_time_limit(120s)
+  weather = each(Weather.calm, Weather.breezy, Weather.gale)
   turns = List.filled_by(100, i => turns_to_be_sure(Roof { weather, number: i + 1 }))
   expect turns.all(count => count < 40)
 

@@ -11,8 +11,9 @@ fn winning_headings(viewers: Trio<Viewer>) -> List<Int> {
   List.filled_by(24, heading => heading).filter(heading => votes[heading] == 3)
 }
 
-test "every roof can be won, but not where the aerial starts" (weather: Weather) {
+test "every roof can be won, but not where the aerial starts" {
   set_time_limit(120s)
+  weather = each(Weather.calm, Weather.breezy, Weather.gale)
   for number in 1..=last_roof_number {
     made = generate(Roof { weather, number })
     winners = winning_headings(made.viewers)
