@@ -86,3 +86,15 @@ test "a save with an impossible heading is set aside" {
   tab.visit("/?weather=breezy&roof=1")
   expect tab.count(css(".shout")) == shouts
 }
+
+// The generator's own tests run as native code, and this tries the JavaScript that players get.
+test "a link opens the puzzle that was published for it" {
+  (weather, answers) = each(
+    ("calm", "3 0° 1 90° 3 45°"),
+    ("breezy", "1 270° 1 315° 2 0°"),
+    ("gale", "4 135° 2 180° 5 45°"),
+  )
+  tab = open_tab("/?weather={weather}&roof=9999")
+  helpers.bolt(tab)
+  expect tab.texts(css(".answer")).join(" ") == answers
+}
