@@ -13,12 +13,19 @@ pub table Award | title: Str {
 }
 
 pub fn Award.is_earned(self, game: Game, notes: Trio<Note>, airtime: Int) -> Bool {
+  spec is_won = every who: Relative {
+    transmitter = game.viewer(who).transmitter
+    gap(game.heading(), transmitter.bearing) <= transmitter.reach
+  }
+
   // A star shown any earlier would give the answer away.
   claim if result { game.is_bolted }
-  claim if self == :pictures and game.is_bolted {
-    result == every who: Relative {
-      transmitter = game.viewer(who).transmitter
-      gap(game.heading(), transmitter.bearing) <= transmitter.reach
+  claim if game.is_bolted {
+    result == match self {
+      :pictures => is_won
+      :in_time => is_won and game.log.size <= airtime
+      :delays => every who: Relative { notes.get(who).delay == game.viewer(who).delay }
+      :pins => every who: Relative { notes.get(who).pin == game.viewer(who).transmitter.bearing }
     }
   }
 
