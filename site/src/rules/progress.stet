@@ -24,6 +24,21 @@ pub fn Progress.record(edit self, entry: Entry) {
   claim @turns[..old @turns.size] == old @turns
   claim if entry is :turn(heading) and not old @is_bolted { @turns == old @turns + [heading] }
 
+  // A note or a bolt adds no turn.
+  claim if entry is not :turn(_) { @turns == old @turns }
+
+  // A bolt is recorded, and nothing else bolts the aerial.
+  claim @is_bolted == (old @is_bolted or entry is :bolt)
+
+  // A note is recorded, and nothing else changes a relative's guess.
+  claim every who: Relative {
+    if entry is :note(about, guess) and about == who and not old @is_bolted {
+      @notes.get(who) == guess
+    } else {
+      @notes.get(who) == (old @notes).get(who)
+    }
+  }
+
   if @is_bolted { return }
   match entry {
     :turn(heading) => @turns.push(heading)
