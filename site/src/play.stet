@@ -11,7 +11,7 @@ import ./rules/neighborhood { Delay }
 import ./rules/notes { Note, pinned_sweet_spot, true_notes }
 import ./rules/progress { Diary, Entry }
 
-live diary = storage.slot("diary", Diary {})
+live diary = storage.slot("diary", Diary())
 
 // Lining up a move costs nothing. The aerial only goes there when the player takes the turn.
 var lined_up: Heading? = none

@@ -98,3 +98,32 @@ test "a link opens the puzzle that was published for it" {
   helpers.bolt(tab)
   expect tab.texts(css(".answer")).join(" ") == answers
 }
+
+// Browsers already hold saves like this one, so their names and layout have to go on working.
+const published_save = `{"roofs":{"gale-1001":{"turns":[9,23],"is_bolted":true,"notes":{`
+  + `"gran":{"delay":2,"pin":20},"dad":{"delay":4,"pin":null},"pip":{"delay":4,"pin":3}}}}}`
+
+test "a save from the first version opens on its own roof, and outlasts a game on another" {
+  tab = open_blank_tab()
+  tab.store(:local, "diary", published_save)
+  tab.visit("/?weather=gale&roof=1")
+  expect tab.count(css(".shout")) == 0
+  tab.click("Hold it")
+  tab.visit("/?weather=gale&roof=1001")
+  expect tab.texts(css(".move:not(.early)")) == ["1 135°", "2 345°"]
+  expect tab.texts(css(".answer")) == ["2 ✓", "300° ✓", "4 ✓", "330°", "4 ✓", "45° 30°"]
+  expect tab.texts(css("nav a")) == ["Calm", "Breezy", "Gale 3★"]
+}
+
+test "two tabs on different roofs don't write over each other's games" {
+  (first, second) = (open_roof(), open_tab("/?weather=breezy&roof=1001"))
+  turn_to(first, 315)
+  second.click("Hold it")
+  guess_delay(first, "Dad", 2)
+  helpers.bolt(second)
+  turn_to(first, 330)
+  for tab in [first, second] { tab.reload() }
+  expect first.texts(css(".move:not(.early)")) == ["1 315°", "2 330°"]
+  expect first.texts(css(".stepper output")) == ["?", "2", "?"]
+  expect second.texts(css(".move:not(.early)")) == ["1 hold"] and second.is_visible("Replay")
+}

@@ -73,15 +73,24 @@ fn with_entry(take progress: Progress, entry: Entry) -> Progress {
   progress
 }
 
-// The player's progress on every roof that they've tried.
-pub data Diary { roofs: Map<Text, Progress> = Map() }
+// The player's progress on every roof that they've tried. Other modules can only add an entry.
+pub type Diary { roofs: Map<Text, Progress> = Map() }
 
 pub Diary is Json
+
+pub fn Diary.new() -> Diary { Diary {} }
 
 fn key(roof: Roof) -> Text { "{roof.weather.name}-{roof.number}" }
 
 pub fn Diary.progress(self, roof: Roof) -> Progress { @roofs.get(key(roof)) else Progress {} }
 
 pub fn Diary.record(edit self, roof: Roof, entry: Entry) {
+  claim identical(@progress(roof), with_entry((old self).progress(roof), entry))
+
+  // Every other roof's game is left alone.
+  claim every other: Roof {
+    if other != roof { identical(@progress(other), (old self).progress(other)) }
+  }
+
   @roofs.get_or_insert(key(roof), Progress {}).record(entry)
 }

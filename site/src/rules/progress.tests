@@ -1,0 +1,20 @@
+import ./generator { Weather }
+
+fn roof(weather: Weather, number: generator.RoofNumber) -> Roof { Roof { weather, number } }
+
+test "roofs with like numbers keep their own games" {
+  var diary = Diary()
+  diary.record(roof(:gale, 1), :turn(5))
+  other = each(roof(:gale, 11), roof(:gale, 257), roof(:gale, 1001), roof(:calm, 1))
+  expect diary.progress(other) == Progress {}
+  diary.record(other, :bolt)
+  expect diary.progress(roof(:gale, 1)) == Progress { turns: [5] }
+  expect diary.progress(other) == Progress { is_bolted: true }
+}
+
+test "a diary reads back as it was saved" (entries: List<(Roof, Entry)>) {
+  var diary = Diary()
+  for (played, entry) in entries { diary.record(played, entry) }
+
+  expect json.try_decode<Diary>(json.encode(diary)) == diary
+}
