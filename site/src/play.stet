@@ -45,25 +45,40 @@ pub fn turn() {
   if @is_aiming { take_turn(@aim) }
 }
 
-pub fn hold() { take_turn(@current.heading()) }
+pub fn hold() {
+  catch_up()
+  take_turn(@current.heading())
+}
 
 fn take_turn(heading: Heading) {
   record(:turn(heading))
   cancel_aim()
 }
 
-pub fn bolt() { record(:bolt) }
+// Returns false if another tab has turned the aerial away from that heading.
+pub fn bolt_at(heading: Heading) -> Bool {
+  catch_up()
+  if @current.heading() != heading { return false }
+  record(:bolt)
+  true
+}
 
 // Stepping down from one turn rubs the guess out.
 pub fn adjust_delay(relative: Relative, change: Int) {
+  catch_up()
   note = @notes.get(relative)
   delay = Delay.of(min((note.delay else 0) + change, @roof.weather.longest_delay))
   record(:note(relative, Note { ..note, delay }))
 }
 
 pub fn place_pin(relative: Relative, pin: Heading?) {
+  catch_up()
   record(:note(relative, Note { ..@notes.get(relative), pin }))
 }
+
+// An entry that builds on the game so far needs the latest save, which this tab may not have heard
+// of yet.
+fn catch_up() { @diary.read_again() }
 
 fn record(entry: Entry) {
   here = @roof

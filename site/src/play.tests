@@ -1,4 +1,4 @@
-import test_tabs { css, open_blank_tab, open_tab, wait }
+import test_tabs { BrowserTab, css, open_blank_tab, open_tab, wait }
 import ./helpers { drawn_at, guess_delay, heard, open_roof, pin, play_five_turns, turn_to }
 
 with test_tabs
@@ -77,6 +77,11 @@ test "the game goes on when nothing can be saved" {
   tab.set_storage_full(true)
   play_five_turns(tab)
   expect heard(tab, "dad") == "1 Worse, 2 Better, 3 Better, 4 Same, 5 Same"
+  guess_delay(tab, "Dad", 2)
+  pin(tab, "dad", 135)
+  helpers.bolt(tab)
+  expect tab.is_visible("Bolted at 210° after 5 turns.")
+  expect tab.texts(css(".dad .answer")) == ["2 ✓", "135° ✓"]
 }
 
 test "a save with an impossible heading is set aside" {
@@ -126,4 +131,39 @@ test "two tabs on different roofs don't write over each other's games" {
   expect first.texts(css(".move:not(.early)")) == ["1 315°", "2 330°"]
   expect first.texts(css(".stepper output")) == ["?", "2", "?"]
   expect second.texts(css(".move:not(.early)")) == ["1 hold"] and second.is_visible("Replay")
+}
+
+// Another tab has turned to 180° and guessed about Dad, and this one hasn't heard yet.
+fn open_stale_tab() -> BrowserTab {
+  tab = open_roof()
+  guesses = `{"gran":{},"dad":{"delay":2,"pin":9},"pip":{}}`
+  saved = `{"roofs":{"breezy-1":{"turns":[12],"notes":` + guesses + `}}}`
+  tab.store(:local, "diary", saved, is_heard: false)
+  tab
+}
+
+test "a delay guessed in a stale tab keeps the other tab's pin" {
+  tab = open_stale_tab()
+  tab.click("Dad is further behind")
+  expect tab.texts(css(".dad output")) == ["3"] and drawn_at(tab, ".dad .mast") == [135]
+}
+
+test "a pin placed in a stale tab keeps the other tab's delay" {
+  tab = open_stale_tab()
+  pin(tab, "dad", 90)
+  expect tab.texts(css(".dad output")) == ["2"] and drawn_at(tab, ".dad .mast") == [90]
+}
+
+test "a hold in a stale tab doesn't turn the aerial back" {
+  tab = open_stale_tab()
+  tab.click("Hold it")
+  expect tab.texts(css(".move:not(.early)")) == ["1 180°", "2 hold"]
+}
+
+test "a stale tab doesn't bolt the aerial at a heading that it didn't ask about" {
+  tab = open_stale_tab()
+  tab.click("Bolt it at 300°")
+  tab.click("Bolt it")
+  expect tab.is_visible("Bolt it at 180°")
+  expect tab.is_visible("The aerial has moved, so it wasn't bolted.")
 }

@@ -20,12 +20,7 @@ pub action ask_to_bolt() {
     return
   }
 
-  // Another tab may have turned the aerial while the question was open.
-  if play.current.heading() == heading {
-    play.bolt()
-  } else {
-    toasts.show("The aerial has moved, so it wasn't bolted.")
-  }
+  if not play.bolt_at(heading) { toasts.show("The aerial has moved, so it wasn't bolted.") }
 }
 
 pub view Controls() {
