@@ -37,6 +37,7 @@ These are proved, for the code in site/src/rules.
 - **Every shout is truthful.** It compares two consecutive positions, exactly that relative's delay ago. It's "better" just when the later one is nearer their transmitter, and "worse" just when it's further. No turn changes a delay.
 - **Every neighborhood can be won.** None can exist unless some heading gives all three channels a watchable picture. The generator keeps that rule by checking each one that it draws, and drawing again.
 - **No shout is dropped.** Every turn has three shouts in the log. No later turn, note or bolt removes or changes one.
+- **The delays and bearings stay secret until the aerial is bolted.** Before then, the page is given only the moves, the shouts and each channel's reach. Two games that agree on those give it exactly the same.
 - **The right delay never misleads.** The bearings worked out for it always include the real transmitter's.
 - **A win is real.** The first star is earned just when the aerial is bolted within reach of all three transmitters. After that, no turn or guess is recorded.
 

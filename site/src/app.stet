@@ -2,6 +2,8 @@ import widgets/dialog
 import widgets/toasts
 import ./keys
 import ./play
+import ./rules/generator
+import ./rules/sight
 import ./views/coach { Coach }
 import ./views/controls { Controls }
 import ./views/dial { Dial }
@@ -12,13 +14,16 @@ import ./views/next { NextSteps }
 import ./views/screens { ReplayControls, Screens }
 import ./views/verdict { Verdict }
 
+// No view or handler can get at a roof's answers, except through a Sight.
+claim never uses generator.generate except [sight.look]
+
 view Page() {
   <div class="page dark" on.keydown={keys.press(event)}>
     <Masthead/>
-    <main class.bolted={play.current.is_bolted}>
-      if play.current.is_bolted {
-        <div class="downstairs"><Screens/></div>
-        <div class="rooftop"><Verdict/><Dial/><ReplayControls/><NextSteps/></div>
+    <main class.bolted={play.current.is_bolted()}>
+      if play.current.finished is some(game) {
+        <div class="downstairs"><Screens game={game}/></div>
+        <div class="rooftop"><Verdict game={game}/><Dial/><ReplayControls/><NextSteps/></div>
       } else {
         <div class="downstairs"><House/></div>
         <div class="rooftop"><Coach/><Dial/><Controls/></div>

@@ -17,7 +17,7 @@ pub const commands: List<Command<Action>> = [
 var listener = shortcuts.Listener()
 
 pub fn press(event: KeyEvent) {
-  if play.current.is_bolted { return }
+  if play.current.is_bolted() { return }
   chosen = @listener.press(event, commands) else return
   match chosen {
     :counterclockwise => nudge(-1)

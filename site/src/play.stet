@@ -6,10 +6,11 @@ import ./rules/awards { Award }
 import ./rules/compass { Heading, rotated }
 import ./rules/deduction
 import ./rules/family { Relative }
-import ./rules/generator { Roof, generate, last_roof_number }
+import ./rules/generator { Roof, last_roof_number }
 import ./rules/neighborhood { Delay }
 import ./rules/notes { Note, pinned_sweet_spot, true_notes }
 import ./rules/progress { Diary, Entry }
+import ./rules/sight
 
 live diary = storage.slot("diary", Diary())
 
@@ -17,17 +18,21 @@ live diary = storage.slot("diary", Diary())
 var lined_up: Heading? = none
 
 pub live roof = address.roof
-live neighborhood = generate(@roof)
-pub live current = @diary.value.progress(@roof).resume(@neighborhood)
+pub live current = sight.look(@diary.value, @roof)
 pub live notes = @diary.value.progress(@roof).notes
 pub live earned = awards_on(@roof)
 
 pub live aim: Heading = @lined_up else @current.heading()
-pub live is_aiming = not @current.is_bolted and @aim != @current.heading()
+pub live is_aiming = not @current.is_bolted() and @aim != @current.heading()
 
 // The dial and the log follow the player's notes until the aerial is bolted, and then the truth.
-pub live shown_notes = if @current.is_bolted { true_notes(@neighborhood) } else { @notes }
-pub live promising = pinned_sweet_spot(@neighborhood, @shown_notes)
+pub live shown_notes = if @current.finished is some(game) {
+  true_notes(game.neighborhood)
+} else {
+  @notes
+}
+
+pub live promising = pinned_sweet_spot(@current.reaches, @shown_notes)
 
 task forget_aim {
   restart on @roof
@@ -98,6 +103,6 @@ pub fn possible_bearings(relative: Relative) -> List<Heading>? {
 
 pub fn awards_on(played: Roof) -> List<Award> {
   saved = @diary.value.progress(played)
-  game = saved.resume(generate(played))
+  game = sight.look(@diary.value, played).finished else return []
   Award.all.filter(award => award.is_earned(game, saved.notes, played.weather.airtime))
 }

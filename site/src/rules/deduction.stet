@@ -1,10 +1,11 @@
 // The pencil work that the page does for the player. It reads the path and the log, which the
-// player can see too, and never looks at the transmitters or the true delays.
+// player can see too, and isn't given the transmitters or the true delays.
 import ./compass { Heading, gap, notches }
 import ./family { Relative }
 import ./game { Game }
 import ./neighborhood { Delay }
 import ./reception { Shout }
+import ./sight { Sight }
 
 // What would be shouted about a move, if the transmitter were at this bearing.
 pub fn expected_shout(bearing: Heading, from: Heading, to: Heading) -> Shout {
@@ -12,12 +13,12 @@ pub fn expected_shout(bearing: Heading, from: Heading, to: Heading) -> Shout {
   if closer_by > 0 { :better } else if closer_by < 0 { :worse } else { :same }
 }
 
-fn explains_every_shout(game: Game, relative: Relative, delay: Delay, bearing: Heading) -> Bool {
-  first_step = game.path.size - game.log.size - delay
+fn explains_every_shout(seen: Sight, relative: Relative, delay: Delay, bearing: Heading) -> Bool {
+  first_step = seen.path.size - seen.log.size - delay
   if first_step < 1 { return false }
-  for turn, shouts in game.log {
+  for turn, shouts in seen.log {
     step = first_step + turn
-    expected = expected_shout(bearing, game.path[step - 1], game.path[step])
+    expected = expected_shout(bearing, seen.path[step - 1], seen.path[step])
     if shouts.get(relative) != expected { return false }
   }
 
@@ -25,19 +26,21 @@ fn explains_every_shout(game: Game, relative: Relative, delay: Delay, bearing: H
 }
 
 // Lists where a relative's transmitter could be, supposing that they're `delay` turns behind.
-pub fn possible_bearings(game: Game, relative: Relative, delay: Delay) -> List<Heading> {
+pub fn possible_bearings(seen: Sight, relative: Relative, delay: Delay) -> List<Heading> {
   claim every bearing: Heading {
-    result.has(bearing) == explains_every_shout(game, relative, delay, bearing)
+    result.has(bearing) == explains_every_shout(seen, relative, delay, bearing)
   }
-
-  // A player who has the delay right is never steered away from the real transmitter.
-  spec viewer = game.viewer(relative)
-  claim if delay == viewer.delay { result.has(viewer.transmitter.bearing) }
 
   var found = List<Heading>()
   for bearing in 0..notches {
-    if explains_every_shout(game, relative, delay, bearing) { found.push(bearing) }
+    if explains_every_shout(seen, relative, delay, bearing) { found.push(bearing) }
   }
 
   found
+}
+
+// A player who has the delay right is never steered away from the real transmitter.
+pub proof fn right_delay_never_misleads(game: Game, relative: Relative) {
+  spec viewer = game.viewer(relative)
+  claim possible_bearings(Sight(game), relative, viewer.delay).has(viewer.transmitter.bearing)
 }

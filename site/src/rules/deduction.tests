@@ -2,25 +2,26 @@ import ./game { sample_game }
 import ./generator { Roof, Weather, generate }
 
 test "every bearing is possible until someone shouts" {
-  expect possible_bearings(sample_game([]), :gran, 1).size == 24
+  expect possible_bearings(Sight(sample_game([])), :gran, 1).size == 24
 }
 
 test "one shout leaves half of the compass" {
   // Gran says that going from 19 to 21 was better, so her transmitter is clockwise of 20.
-  expect possible_bearings(sample_game([2]), :gran, 1) == [0, 1, 2, 3, 4, 5, 6, 7, 21, 22, 23]
+  expect possible_bearings(Sight(sample_game([2])), :gran, 1)
+    == [0, 1, 2, 3, 4, 5, 6, 7, 21, 22, 23]
 }
 
 test "the right delay finds the transmitter, and a wrong one finds nothing" {
-  game = sample_game([2, 2, 12, 8, 8])
-  expect possible_bearings(game, :dad, 2) == [7]
-  expect possible_bearings(game, :dad, 1).is_empty()
-  expect possible_bearings(game, :dad, 3).is_empty()
+  seen = Sight(sample_game([2, 2, 12, 8, 8]))
+  expect possible_bearings(seen, :dad, 2) == [7]
+  expect possible_bearings(seen, :dad, 1).is_empty()
+  expect possible_bearings(seen, :dad, 3).is_empty()
 }
 
 // A careful player, who knows only what the page shows. They keep every theory that fits.
-fn theories(game: Game, relative: Relative, weather: Weather) -> List<Heading> {
+fn theories(seen: Sight, relative: Relative, weather: Weather) -> List<Heading> {
   var bearings = List<Heading>()
-  for delay in 1..=weather.longest_delay { bearings += possible_bearings(game, relative, delay) }
+  for delay in 1..=weather.longest_delay { bearings += possible_bearings(seen, relative, delay) }
 
   bearings
 }
@@ -40,7 +41,7 @@ fn doubt_after(game: Game, to: Heading, bearings: [Heading]) -> Int {
 fn turns_to_be_sure(roof: Roof) -> Int {
   var game = Game(generate(roof))
   while game.log.size < 40 {
-    open = Relative.all.map(relative => theories(game, relative, roof.weather))
+    open = Relative.all.map(relative => theories(Sight(game), relative, roof.weather))
     if open.all(bearings => bearings.size == 1) { break }
     best = compass.all_headings.min_by(to => open.sum(bearings => doubt_after(game, to, bearings)))
       else 0

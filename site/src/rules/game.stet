@@ -31,9 +31,6 @@ pub fn Game.heading(self) -> Heading { @path[@path.size - 1] }
 
 pub fn Game.viewer(self, relative: Relative) -> Viewer { @neighborhood.viewers.get(relative) }
 
-// Gives the turn, counting from 1, that led to a step of the path. It's 0 or less for the drift.
-pub fn Game.turn_at(self, step: Int) -> Int { step + 1 - @neighborhood.drift.size }
-
 // Takes a turn. Turning to the present heading holds the aerial still.
 pub fn Game.turn_to(edit self, heading: Heading) {
   claim if old @is_bolted { identical(self, old self) } else { @path == old @path + [heading] }

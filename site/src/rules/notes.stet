@@ -1,8 +1,9 @@
 // What the player believes about each relative.
 import json { Json }
-import ./compass { Heading }
+import ./compass { Heading, all_headings }
 import ./family { Relative, Trio }
-import ./neighborhood { Delay, Neighborhood, Viewer, sweet_spot }
+import ./neighborhood { Delay, Neighborhood, Viewer }
+import ./reception { Reach, Transmitter }
 
 // `pin` is where the player has marked the transmitter.
 pub data Note { delay: Delay? = none, pin: Heading? = none }
@@ -21,12 +22,13 @@ fn true_note(viewer: Viewer) -> Note {
 }
 
 // Lists the headings that would suit everyone if the pins were right. It's none until all three are
-// placed, so no real bearing can show through.
-pub fn pinned_sweet_spot(neighborhood: Neighborhood, notes: Trio<Note>) -> List<Heading>? {
-  var viewers = copy neighborhood.viewers
+// placed.
+pub fn pinned_sweet_spot(reaches: Trio<Reach>, notes: Trio<Note>) -> List<Heading>? {
+  var gold = copy all_headings
   for relative in Relative.all {
-    viewers.get(relative).transmitter.bearing = try notes.get(relative).pin
+    supposed = Transmitter { bearing: try notes.get(relative).pin, reach: reaches.get(relative) }
+    gold.retain(heading => supposed.is_watchable(heading))
   }
 
-  sweet_spot(viewers)
+  gold
 }

@@ -69,7 +69,7 @@ fn delay_advice() -> Text {
 
 fn has_held() -> Bool {
   path = play.current.path
-  for step in play.current.neighborhood.drift.size..path.size {
+  for step in play.current.drift_size()..path.size {
     if path[step] == path[step - 1] { return true }
   }
 

@@ -21,7 +21,7 @@ pub view Dial() {
       <Aerial degrees={polar.wound_degrees(replay.path_so_far)}/>
       <circle class="hub" r="8"/>
     </svg>
-    if not play.current.is_bolted { <Knob/> }
+    if not play.current.is_bolted() { <Knob/> }
   </div>
 }
 

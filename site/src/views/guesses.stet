@@ -6,15 +6,15 @@ import ../rules/family { Relative }
 
 pub view Guesses(relative: Relative) {
   live note = play.notes.get(relative)
-  live truth = play.current.viewer(relative)
 
   <div class="guesses {relative.name}">
     <h3>{relative.title}</h3>
-    if play.current.is_bolted {
-      <Answer guess={@note.delay.map(turns => "{turns}")} truth="{@truth.delay}"/>
+    if play.current.finished is some(game) {
+      truth = game.viewer(relative)
+      <Answer guess={@note.delay.map(turns => "{turns}")} truth="{truth.delay}"/>
       <Answer
         guess={@note.pin.map(pin => compass.label(pin))}
-        truth={compass.label(@truth.transmitter.bearing)}
+        truth={compass.label(truth.transmitter.bearing)}
       />
     } else {
       <DelayStepper relative={relative}/>

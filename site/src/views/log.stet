@@ -7,7 +7,7 @@ import ../rules/family { Relative }
 import ./guesses { Guesses }
 
 // The moves that the aerial made before the player's first turn have rows too.
-live early_rows = play.current.neighborhood.drift.size - 1
+live early_rows = play.current.drift_size() - 1
 
 pub view Notebook() {
   <section class="notebook light" aria-label="Log" style.--early-rows={@early_rows}>
@@ -31,7 +31,7 @@ view Moves() {
       is_still = @path[step] == @path[step - 1]
       heading = compass.label(@path[step])
       turn = play.current.turn_at(step)
-      is_on_screen = play.current.is_bolted and step == replay.step
+      is_on_screen = play.current.is_bolted() and step == replay.step
       <li
         class="move"
         class.early={turn < 1}
@@ -48,7 +48,7 @@ view Moves() {
       </li>
     }
     for turn in play.current.log.size + 1..=play.roof.weather.airtime
-        if not play.current.is_bolted {
+        if not play.current.is_bolted() {
       <li class="unplayed" aria-hidden="true"><small>{turn}</small></li>
     }
   </ol>
@@ -66,7 +66,7 @@ view Strip(relative: Relative) {
     for ahead in 1..=@lift {
       <li class="awaited">
         <small>"{play.current.log.size + ahead} "</small>
-        if play.current.is_bolted { "unsaid" } else { "to come" }
+        if play.current.is_bolted() { "unsaid" } else { "to come" }
       </li>
     }
   </ol>

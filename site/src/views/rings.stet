@@ -14,7 +14,7 @@ pub view Ring(relative: Relative) {
   live possible = play.possible_bearings(relative)
   live pin = play.shown_notes.get(relative).pin
 
-  <g class="ring {relative.name}" class.open={not play.current.is_bolted}>
+  <g class="ring {relative.name}" class.open={not play.current.is_bolted()}>
     for bearing in compass.all_headings {
       <path
         class="cell"
@@ -44,7 +44,7 @@ view Caption(relative: Relative, text: Str) {
 
 // A transmitter, with a line along the headings from which its channel can be watched.
 view Mast(relative: Relative, bearing: Heading) {
-  live reach = F64(play.current.viewer(relative).transmitter.reach) + 0.45
+  live reach = F64(play.current.reaches.get(relative)) + 0.45
   live span = polar.arc(F64(bearing) - @reach, F64(bearing) + @reach, radius(relative) - 13.0)
 
   <g class="mast" data-degrees={compass.degrees(bearing)}>

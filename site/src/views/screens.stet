@@ -4,16 +4,20 @@ import ../play
 import ../replay
 import ../rules/compass
 import ../rules/family { Relative }
+import ../rules/game { Game }
+import ../rules/neighborhood { Delay, Viewer }
 import ./picture { Picture }
 
-pub view Screens() {
+pub view Screens(game: Game) {
   <section class="screens" aria-label="Their screens">
-    for relative in Relative.all { <Television relative={relative}/> }
+    for relative in Relative.all {
+      <Television relative={relative} viewer={game.viewer(relative)}/>
+    }
   </section>
 }
 
-view Television(relative: Relative) {
-  live transmitter = play.current.viewer(relative).transmitter
+view Television(relative: Relative, viewer: Viewer) {
+  live transmitter = viewer.transmitter
   live heading = play.current.path[replay.step]
   live signal = @transmitter.signal(@heading)
 
@@ -31,17 +35,17 @@ view Television(relative: Relative) {
         if replay.step == replay.last_step {
           "“{last_word(relative, @transmitter.is_watchable(@heading))}”"
         } else {
-          {remark(relative, replay.step)}
+          {remark(relative, viewer.delay, replay.step)}
         }
       </p>
-      <Filmstrip relative={relative}/>
+      <Filmstrip relative={relative} viewer={viewer}/>
     </div>
   </div>
 }
 
 // The frames aren't Tab stops, since the slider does the same job for a keyboard.
-view Filmstrip(relative: Relative) {
-  live transmitter = play.current.viewer(relative).transmitter
+view Filmstrip(relative: Relative, viewer: Viewer) {
+  live transmitter = viewer.transmitter
 
   <div class="filmstrip">
     for step, heading in play.current.path key step {
@@ -87,8 +91,8 @@ fn step_name(step: Int) -> Text {
 }
 
 // Says what a relative made of the move to this step, and when the player heard.
-fn remark(relative: Relative, step: Int) -> Text {
-  heard_on = play.current.turn_at(step) + play.current.viewer(relative).delay
+fn remark(relative: Relative, delay: Delay, step: Int) -> Text {
+  heard_on = play.current.turn_at(step) + delay
   if heard_on < 1 { return "You were still on the ladder." }
   shouts = play.current.log.get(heard_on - 1) else return "You bolted it before you heard."
   "“{shouts.get(relative).word}!” reached you on turn {heard_on}."

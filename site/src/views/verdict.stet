@@ -7,10 +7,10 @@ import ../rules/family { Relative }
 import ../rules/game { Game }
 import ../rules/neighborhood { sweet_spot }
 
-pub view Verdict() {
+pub view Verdict(game: Game) {
   <section class="verdict">
-    <h2 tabindex="-1" autofocus>{headline(play.current)}</h2>
-    <p>{summary(play.current)}</p>
+    <h2 tabindex="-1" autofocus>{headline(game)}</h2>
+    <p>{summary(game)}</p>
     <ul>
       for award in Award.all {
         is_earned = play.earned.has(award)

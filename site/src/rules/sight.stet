@@ -1,0 +1,68 @@
+// All that the page is told about a game. Until the aerial is bolted, that leaves out the delays
+// and the bearings, so no view can let them slip.
+import ./compass { Heading }
+import ./family { Relative, Trio }
+import ./game { Game }
+import ./generator { Roof, generate }
+import ./progress { Diary }
+import ./reception { Reach, Shout }
+
+// The reaches are no secret, since a pin's arc shows them. `finished` is the whole game, answers
+// and all, once the aerial is bolted.
+pub type Sight {
+  pub readonly path: List<Heading>,
+  pub readonly log: List<Trio<Shout>>,
+  pub readonly reaches: Trio<Reach>,
+  pub readonly finished: Game?,
+}
+  claim @log.size < @path.size
+
+pub fn Sight.new(game: Game) -> Sight {
+  claim identical(result.path, game.path) and identical(result.log, game.log)
+  claim every who: Relative {
+    result.reaches.get(who) == game.viewer(who).transmitter.reach
+  }
+
+  claim identical(result.finished, if game.is_bolted { some(game) } else { none })
+
+  Trio { gran, dad, pip } = game.neighborhood.viewers
+  Sight {
+    path: game.path,
+    log: game.log,
+    reaches: Trio {
+      gran: gran.transmitter.reach,
+      dad: dad.transmitter.reach,
+      pip: pip.transmitter.reach,
+    },
+    finished: if game.is_bolted { game } else { none },
+  }
+}
+
+// Two unbolted games with the same moves, shouts and reaches look exactly alike, whatever their
+// delays and bearings.
+pub proof fn keeps_the_secret(one: Game, other: Game) {
+  require not one.is_bolted and not other.is_bolted
+  require one.path == other.path and one.log == other.log
+  require every who: Relative {
+    one.viewer(who).transmitter.reach == other.viewer(who).transmitter.reach
+  }
+
+  claim identical(Sight(one), Sight(other))
+}
+
+// This is the page's only way to a roof's neighborhood, as app.stet claims.
+pub fn look(diary: Diary, roof: Roof) -> Sight {
+  claim identical(result, Sight(diary.progress(roof).resume(generate(roof))))
+
+  Sight(diary.progress(roof).resume(generate(roof)))
+}
+
+pub fn Sight.is_bolted(self) -> Bool { @finished is not none }
+
+pub fn Sight.heading(self) -> Heading { @path[@path.size - 1] }
+
+// Counts the positions that the aerial had before the player's first turn.
+pub fn Sight.drift_size(self) -> Int { @path.size - @log.size }
+
+// Gives the turn, counting from 1, that led to a step of the path. It's 0 or less for the drift.
+pub fn Sight.turn_at(self, step: Int) -> Int { step + 1 - @drift_size() }
