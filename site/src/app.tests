@@ -1,5 +1,7 @@
-import test_tabs { css, open_blank_tab }
-import ./helpers { aim, bolt, drawn_at, heard, open_roof, play_five_turns }
+import test_tabs { BrowserTab, css, open_blank_tab, open_tab }
+import ./helpers {
+  aim, bolt, drawn_at, guess_delay, heard, open_roof, pin, play_five_turns, turn_to,
+}
 
 with test_tabs
 
@@ -91,4 +93,59 @@ test "an interrupted touch leaves the aim where the aerial is" {
 test "random clicks and keys break nothing" {
   set_time_limit(120s)
   open_roof().run_random_steps(200)
+}
+
+// Reads the page's words and controls, apart from the roof's number, and the shapes on the dial.
+fn appearance(tab: BrowserTab) -> (Text, List<List<Int>>) {
+  number = tab.address().replace("/?roof=", "")
+  words = tab.screen().replace("roof={number}", "").replace("no. {number}", "")
+  shapes = [".gran .lit", ".dad .lit", ".pip .lit", ".mast", ".sweet", ".aerial"]
+  (words, shapes.map(shape => drawn_at(tab, shape)))
+}
+
+// Two calm roofs with the same start and reaches, but with every transmitter somewhere else.
+data Twins { right: BrowserTab, wrong: BrowserTab }
+
+fn open_twins(right: Int, wrong: Int) -> Twins {
+  twins = Twins { right: open_tab("/?roof={right}"), wrong: open_tab("/?roof={wrong}") }
+  expect appearance(twins.right) == appearance(twins.wrong)
+  twins
+}
+
+fn Twins.stay_alike(self, step: fn(BrowserTab)) {
+  step(@right)
+  step(@wrong)
+  expect appearance(@right) == appearance(@wrong)
+}
+
+// The guesses and the heading are right for just one twin, which only the bolt may show.
+fn Twins.guess_and_bolt(self, guesses: [(Str, Int, Int)]) {
+  for (title, delay, degrees) in guesses {
+    @stay_alike(tab => guess_delay(tab, title, delay))
+    @stay_alike(tab => pin(tab, title.lower_ascii(), degrees))
+  }
+
+  @stay_alike(tab => tab.click("Bolt it at {aim(tab)}°"))
+  for tab in [@right, @wrong] { tab.click("Bolt it") }
+  expect @right.count(css(".earned")) == 4 and @wrong.is_visible("Snow on every channel.")
+}
+
+test "the page gives away no delay that the shouts haven't" {
+  set_time_limit(120s)
+
+  // The delays are 2, 1 and 3 on one roof, and 1, 3 and 1 on the other.
+  twins = open_twins(99, 171)
+  twins.stay_alike(tab => tab.click("Hold it"))
+  twins.stay_alike(tab => turn_to(tab, 75))
+  twins.guess_and_bolt([("Gran", 2, 105), ("Dad", 1, 45), ("Pip", 3, 30)])
+}
+
+test "the page gives away no bearing that the shouts haven't" {
+  set_time_limit(120s)
+
+  // The bearings are 330°, 0° and 255° on one roof, and 30°, 75° and 120° on the other.
+  twins = open_twins(5672, 6202)
+  for degrees in [30, 150, 15, 165, 300] { twins.stay_alike(tab => turn_to(tab, degrees)) }
+  expect heard(twins.wrong, "gran") == "1 Same, 2 Better, 3 Worse, 4 Better, 5 Worse"
+  twins.guess_and_bolt([("Gran", 1, 330), ("Dad", 3, 0), ("Pip", 2, 255)])
 }

@@ -45,6 +45,7 @@ pub fn pin(tab: BrowserTab, name: Str, degrees: Int) {
 
 // Lists the headings at which the dial draws a shape.
 pub fn drawn_at(tab: BrowserTab, selector: Str) -> List<Int> {
+  if tab.count(css(selector)) == 0 { return [] }
   List
     .filled_by(24, notch => notch * 15)
     .filter(degrees => tab.count(css("{selector}[data-degrees='{degrees}']")) > 0)
