@@ -13,8 +13,9 @@ pub table Award | title: Str {
 }
 
 pub fn Award.is_earned(self, game: Game, notes: Trio<Note>, airtime: Int) -> Bool {
+  spec viewers = game.neighborhood.viewers
   spec is_won = every who: Relative {
-    transmitter = game.viewer(who).transmitter
+    transmitter = viewers.get(who).transmitter
     gap(game.heading(), transmitter.bearing) <= transmitter.reach
   }
 
@@ -24,8 +25,8 @@ pub fn Award.is_earned(self, game: Game, notes: Trio<Note>, airtime: Int) -> Boo
     result == match self {
       :pictures => is_won
       :in_time => is_won and game.log.size <= airtime
-      :delays => every who: Relative { notes.get(who).delay == game.viewer(who).delay }
-      :pins => every who: Relative { notes.get(who).pin == game.viewer(who).transmitter.bearing }
+      :delays => every who: Relative { notes.get(who).delay == viewers.get(who).delay }
+      :pins => every who: Relative { notes.get(who).pin == viewers.get(who).transmitter.bearing }
     }
   }
 

@@ -10,6 +10,8 @@ pub type Gap = Int where 0 <= it <= half_circle
 pub const all_headings: List<Heading> = List.filled_by(notches, heading => heading)
 
 pub fn rotated(heading: Heading, clockwise: Int) -> Heading {
+  claim (heading + clockwise - result) % notches == 0
+
   (heading + clockwise).floor_mod(notches)
 }
 

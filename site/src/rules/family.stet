@@ -19,3 +19,8 @@ pub fn Trio.get(self, relative: Relative) -> edit T {
     :pip => @pip
   }
 }
+
+// Every claim about "each relative" goes through `get`, and would miss someone if it did.
+pub proof fn each_has_their_own(trio: Trio<Int>) {
+  claim (trio.get(:gran), trio.get(:dad), trio.get(:pip)) == (trio.gran, trio.dad, trio.pip)
+}

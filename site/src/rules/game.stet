@@ -27,7 +27,11 @@ pub fn Game.new(neighborhood: Neighborhood) -> Game {
   Game { neighborhood, path: neighborhood.drift, log: [], is_bolted: false }
 }
 
-pub fn Game.heading(self) -> Heading { @path[@path.size - 1] }
+pub fn Game.heading(self) -> Heading {
+  claim @path.last() == result
+
+  @path[@path.size - 1]
+}
 
 pub fn Game.viewer(self, relative: Relative) -> Viewer { @neighborhood.viewers.get(relative) }
 

@@ -1,8 +1,8 @@
 // Makes the neighborhood for a numbered roof. The same roof always gets the same one.
 import random { Rng }
 import ./compass { Heading, gap, notches, rotated }
-import ./family { Trio }
-import ./neighborhood { Delay, Neighborhood, Viewer, sweet_spot }
+import ./family { Relative, Trio }
+import ./neighborhood { Delay, Neighborhood, Viewer, suits_everyone, sweet_spot }
 import ./reception { Reach, Transmitter }
 
 // `gust` is the most notches that the wind moves the aerial in a turn, `leeway` is how many
@@ -23,6 +23,13 @@ pub data Roof { weather: Weather, number: RoofNumber }
 const shortest_journey = 4
 
 pub fn generate(roof: Roof) -> Neighborhood {
+  claim sweet_spot(result.viewers).size == roof.weather.leeway
+  claim not suits_everyone(result.viewers, result.drift[result.drift.size - 1])
+
+  // The player can guess every delay, and can't tell one from the number of the wind's moves.
+  claim every who: Relative { result.viewers.get(who).delay <= roof.weather.longest_delay }
+  claim result.drift.size == roof.weather.longest_delay + 1
+
   var rng = random.stream(roof.number, Int(roof.weather))
   loop {
     viewers = Trio {

@@ -35,6 +35,11 @@ pub type Neighborhood { pub readonly viewers: Trio<Viewer>, pub readonly drift: 
 
 // Gives none unless these make a puzzle that can be played and won.
 pub fn Neighborhood.checked(viewers: Trio<Viewer>, drift: [Heading]) -> Neighborhood? {
+  spec can_be_won = any heading: Heading { suits_everyone(viewers, heading) }
+  spec can_be_played = every who: Relative { viewers.get(who).delay < drift.size }
+  claim (result is not none) == (can_be_won and can_be_played)
+  claim if result is some(made) { made.viewers == viewers and made.drift == drift }
+
   if sweet_spot(viewers).is_empty() { return none }
   if Relative.all.any(relative => viewers.get(relative).delay >= drift.size) { return none }
   Neighborhood { viewers, drift }

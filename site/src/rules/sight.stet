@@ -59,7 +59,11 @@ pub fn look(diary: Diary, roof: Roof) -> Sight {
 
 pub fn Sight.is_bolted(self) -> Bool { @finished is not none }
 
-pub fn Sight.heading(self) -> Heading { @path[@path.size - 1] }
+pub fn Sight.heading(self) -> Heading {
+  claim @path.last() == result
+
+  @path[@path.size - 1]
+}
 
 // Counts the positions that the aerial had before the player's first turn.
 pub fn Sight.drift_size(self) -> Int { @path.size - @log.size }
