@@ -101,8 +101,4 @@ pub fn possible_bearings(relative: Relative) -> List<Heading>? {
   deduction.possible_bearings(@current, relative, try @shown_notes.get(relative).delay)
 }
 
-pub fn awards_on(played: Roof) -> List<Award> {
-  saved = @diary.value.progress(played)
-  game = sight.look(@diary.value, played).finished else return []
-  Award.all.filter(award => award.is_earned(game, saved.notes, played.weather.airtime))
-}
+pub fn awards_on(played: Roof) -> List<Award> { awards.earned_on(@diary.value, played) }

@@ -2,8 +2,11 @@
 import ./compass { gap }
 import ./family { Relative, Trio }
 import ./game { Game }
+import ./generator { Roof, generate }
 import ./neighborhood { suits_everyone }
 import ./notes { Note }
+import ./progress { Diary }
+import ./sight { look }
 
 pub table Award | title: Str {
   pictures      | "Three pictures"
@@ -38,4 +41,16 @@ pub fn Award.is_earned(self, game: Game, notes: Trio<Note>, airtime: Int) -> Boo
     :delays => Relative.all.all(who => notes.get(who).delay == game.viewer(who).delay)
     :pins => Relative.all.all(who => notes.get(who).pin == game.viewer(who).transmitter.bearing)
   }
+}
+
+// A roof's stars go by its own game, the player's own guesses and its own weather's airtime.
+pub fn earned_on(diary: Diary, roof: Roof) -> List<Award> {
+  spec saved = diary.progress(roof)
+  claim every award: Award {
+    result.has(award)
+      == award.is_earned(saved.resume(generate(roof)), saved.notes, roof.weather.airtime)
+  }
+
+  game = look(diary, roof).finished else return []
+  Award.all.filter(award => award.is_earned(game, diary.progress(roof).notes, roof.weather.airtime))
 }

@@ -4,7 +4,7 @@ import ./compass { Heading, gap, notches }
 import ./family { Relative }
 import ./game { Game }
 import ./neighborhood { Delay }
-import ./reception { Shout }
+import ./reception { Shout, Transmitter }
 import ./sight { Sight }
 
 // What would be shouted about a move, if the transmitter were at this bearing.
@@ -14,6 +14,8 @@ pub fn expected_shout(bearing: Heading, from: Heading, to: Heading) -> Shout {
 }
 
 fn explains_every_shout(seen: Sight, relative: Relative, delay: Delay, bearing: Heading) -> Bool {
+  claim result == would_be_heard(seen, relative, delay, bearing)
+
   first_step = seen.path.size - seen.log.size - delay
   if first_step < 1 { return false }
   for turn, shouts in seen.log {
@@ -23,6 +25,17 @@ fn explains_every_shout(seen: Sight, relative: Relative, delay: Delay, bearing: 
   }
 
   true
+}
+
+// Says whether a relative with this transmitter and delay would have shouted just what's in the
+// log.
+spec fn would_be_heard(seen: Sight, relative: Relative, delay: Delay, bearing: Heading) -> Bool {
+  supposed = Transmitter { bearing, reach: seen.reaches.get(relative) }
+  drift_size = seen.path.size - seen.log.size
+  delay < drift_size and every turn in 0..seen.log.size {
+    step = drift_size + turn - delay
+    seen.log[turn].get(relative) == supposed.compare(seen.path[step - 1], seen.path[step])
+  }
 }
 
 // Lists where a relative's transmitter could be, supposing that they're `delay` turns behind.

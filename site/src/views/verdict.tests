@@ -83,3 +83,15 @@ test "a win can be shared by a link to the same roof, and leads on to harder wea
   tab.click("Next: Gale")
   expect tab.address() == "/?weather=gale&roof=1"
 }
+
+test "a roof keeps its stars in the masthead while another weather is played" {
+  tab = open_roof()
+  turn_to(tab, 195)
+  for _ in 1..14 { tab.click("Hold it") }
+  bolt(tab)
+
+  // Fourteen turns would be late in a gale.
+  tab.click("Gale")
+  expect tab.texts(css("nav a")) == ["Calm", "Breezy 2★", "Gale"]
+  expect tab.count(css(".answer, .ring .mast, .sweet, .lit, .picture")) == 0
+}
