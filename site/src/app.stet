@@ -17,6 +17,12 @@ import ./views/verdict { Verdict }
 // No view or handler can get at a roof's answers, except through a Sight.
 claim never uses generator.generate except [sight.look]
 
+// Bolting is final, so it has to go through the action that asks first.
+claim never uses play.bolt_at except [controls.ask_to_bolt]
+
+// Nothing is saved except by recording an entry.
+claim never uses Storage.set except [play.record]
+
 view Page() {
   <div class="page dark" on.keydown={keys.press(event)}>
     <Masthead/>

@@ -52,6 +52,7 @@ pub proof fn keeps_the_secret(one: Game, other: Game) {
 
 // This is the page's only way to a roof's neighborhood, as app.stet claims.
 pub fn look(diary: Diary, roof: Roof) -> Sight {
+  claim never panics
   claim identical(result, Sight(diary.progress(roof).resume(generate(roof))))
 
   Sight(diary.progress(roof).resume(generate(roof)))
