@@ -149,3 +149,21 @@ test "the page gives away no bearing that the shouts haven't" {
   expect heard(twins.wrong, "gran") == "1 Same, 2 Better, 3 Worse, 4 Better, 5 Worse"
   twins.guess_and_bolt([("Gran", 1, 330), ("Dad", 3, 0), ("Pip", 2, 255)])
 }
+
+test "the log marks the turns that came after the shows started" {
+  tab = open_roof()
+  for _ in 0..16 { tab.click("Hold it") }
+  expect tab.texts(css(".move.late")) == ["15 hold", "16 hold"]
+}
+
+test "bolting keeps every shout, and marks those that were still to come as unsaid" {
+  tab = open_roof()
+  play_five_turns(tab)
+  guess_delay(tab, "Dad", 1)
+  expect tab.texts(css(".awaited")) == ["6 to come"]
+  shouts = tab.texts(css(".shout"))
+  bolt(tab)
+  expect shouts.size == 15 and tab.texts(css(".shout")) == shouts
+  expect tab.texts(css(".dad .awaited")) == ["6 unsaid", "7 unsaid"]
+  expect tab.count(css(".gran .awaited")) == 1 and tab.count(css(".pip .awaited")) == 4
+}

@@ -61,3 +61,14 @@ test "moving the slider takes over from the replay" {
   wait(10s)
   expect moment(tab) == "Turn 4, 270°"
 }
+
+test "each relative's last word goes by their own picture" {
+  tab = open_roof()
+  helpers.turn_to(tab, 225)
+  bolt(tab)
+  expect tab.texts(css(".remark")) == [
+    "“Offside! Is the man blind?”",
+    "“Must be the plankton episode.”",
+    "“Three, two, one, liftoff!”",
+  ]
+}
