@@ -3,6 +3,7 @@ import widgets/toasts
 import ./keys
 import ./play
 import ./rules/generator
+import ./rules/progress
 import ./rules/sight
 import ./views/coach { Coach }
 import ./views/controls { Controls }
@@ -14,8 +15,10 @@ import ./views/next { NextSteps }
 import ./views/screens { ReplayControls, Screens }
 import ./views/verdict { Verdict }
 
-// No view or handler can get at a roof's answers, except through a Sight.
+// No view or handler can get at a roof's answers, except through a Sight. Nor can one bolt a copy
+// of the diary to peek at them.
 claim never uses generator.generate except [sight.look]
+claim never uses progress.Diary.record except [play.record]
 
 // Bolting is final, so it has to go through the action that asks first.
 claim never uses play.bolt_at except [controls.ask_to_bolt]
