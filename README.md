@@ -32,21 +32,38 @@ There are 9,999 roofs in each weather. The page opens on today's, and an address
 
 ## The rules that it keeps
 
-These are proved, for the code in site/src/rules.
+### Proved
+
+These hold for the code in site/src/rules.
 
 - **Every shout is truthful.** It compares two consecutive positions, exactly that relative's delay ago. It's "better" just when the later one is nearer their transmitter, and "worse" just when it's further. No turn changes a delay.
-- **Every neighborhood can be won.** None can exist unless some heading gives all three channels a watchable picture. The generator keeps that rule by checking each one that it draws, and drawing again.
+- **Every neighborhood can be won.** None can exist unless some heading gives all three channels a watchable picture. Each roof has its weather's number of winning headings, starts on none of them, and has no delay longer than its weather allows.
 - **No shout is dropped.** Every turn has three shouts in the log. No later turn, note or bolt removes or changes one.
-- **The delays and bearings stay secret until the aerial is bolted.** Before then, the page is given only the moves, the shouts and each channel's reach. Two games that agree on those give it exactly the same.
-- **The right delay never misleads.** The bearings worked out for it always include the real transmitter's.
-- **A win is real.** The first star is earned just when the aerial is bolted within reach of all three transmitters. After that, no turn or guess is recorded.
+- **The delays and bearings stay secret until the aerial is bolted.** Before then, the page is given only the moves, the shouts and each channel's reach, and no star is earned. Two games that agree on those give the page exactly the same, whatever their delays and bearings.
+- **The rings and the gold follow your guesses.** A bearing is lit just when a transmitter there, at the guessed delay, would have given all of that relative's shouts. So the right delay always lights the real one. A heading is gold just when it's within reach of all three pins.
+- **The stars are fair.** The first is earned just when the aerial is bolted within reach of all three transmitters, and the second when that also took no more turns than the weather allows. The third is earned just when all three delays are right, and the fourth when all three pins are.
+- **What's recorded is what you did.** A turn adds that turn, a note changes that relative's guess, and a bolt bolts the aerial. None of them does anything else, and after a bolt nothing changes.
+- **Each roof has its own game.** Recording on one leaves every other roof and weather alone. Playing a saved game's turns again never panics.
 
-These are only tested.
+### Where the proofs stop
 
-- The generator finishes, with the promised number of winning headings and a start that isn't one of them. That's tried on all 29,997 puzzles.
+- No proof says what a view draws, or that a control records the right entry on the right roof. The compiler does check the claims in app.stet: the page reaches the generator only through `sight.look`, and saves only through `play.record`, and only `ask_to_bolt` calls `play.bolt_at`.
+- The reaches are shown on purpose, as the pins' arcs. With the number of winning headings, they hint at how far apart the transmitters are. The generator also never starts near a winning heading, puts two transmitters on one bearing, or gives all three relatives one delay.
+- The secret is kept from the screen, and not from someone who runs the page's code or bolts the same roof in another browser.
+- The browser's storage has no lock, so if two tabs save within a few milliseconds, one entry can be lost.
+
+### Checked as it runs
+
+- The generator checks the winning headings and the start of each neighborhood that it draws, and draws again until one passes.
+- A save is checked as it's read. If any of it is damaged, the games on all roofs are set aside.
+
+### Only tested
+
+- **A roof never changes,** since a save or a link names it only by its weather and number. A test has digests of all 29,997 puzzles, which also shows that the generator finishes. It runs as native code, and page tests try a few roofs as JavaScript. `stet test --js site/src/rules/generator.tests` tries them all that way.
 - There's enough time. On the first 100 roofs in each weather, a simple program that sees only the shouts always finds every delay and transmitter, and on at least 90 it does so in time.
-- Wrong delays are ruled out, the gold follows the pins, and the other three stars are given fairly.
-- Games survive a reload and are shared between tabs.
+- Games survive a reload, and saves from the first version still open. Tabs share them, and a tab that has missed another's save doesn't undo it.
+- Bolting asks first, and bolts only at the heading that it asked about.
+- The page keeps the secret. Two pairs of roofs with the same shouts and different answers are played side by side, and read the same until they're bolted.
 - The page draws what the rules say, and its controls do what they say. Page tests read back the log, the dial, the verdict and the screens, and compare them with a game worked out by hand.
 
 ## The code
@@ -54,9 +71,8 @@ These are only tested.
 | In site/src | What it has |
 |-|-|
 | rules/ | The game, as plain types and functions with their claims |
+| rules/sight.stet | All that the page is told about a game, and the proof that it keeps the secret |
 | play.stet, replay.stet, address.stet | The page's state |
 | app.stet, keys.stet, views/ | The views, each with its style sheet, and the shortcuts |
-
-A save or a link names a roof only by its number, so a change to what the generator draws would change every saved game.
 
 The page uses Stet's look, icons, dialogs, toasts and shortcuts. It leaves out extra/data_table, since the log's columns have to slide past each other, and must never be sorted or filtered. It leaves out tabs, since each weather is a link to its own puzzle.
