@@ -5,6 +5,7 @@ import ./play
 import ./rules/generator
 import ./rules/progress
 import ./rules/sight
+import ./saves
 import ./views/coach { Coach }
 import ./views/controls { Controls }
 import ./views/dial { Dial }
@@ -15,9 +16,10 @@ import ./views/next { NextSteps }
 import ./views/screens { ReplayControls, Screens }
 import ./views/verdict { Verdict }
 
-// No view or handler can get at a roof's answers, except through a Sight. Nor can one bolt a copy
-// of the diary to peek at them.
+// No view or handler can get at a roof's answers, except through a Sight. Nor can one peek at them
+// with a bolted diary of its own making, since only the saved one is looked at.
 claim never uses generator.generate except [sight.look]
+claim never uses sight.look except [saves.look, saves.awards_on]
 claim never uses progress.Diary.record except [play.record]
 
 // Bolting is final, so it has to go through the action that asks first.

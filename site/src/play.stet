@@ -1,26 +1,22 @@
 // The game in progress, and all that the player can do to it.
 import router
-import storage
 import ./address
-import ./rules/awards { Award }
 import ./rules/compass { Heading, rotated }
 import ./rules/deduction
 import ./rules/family { Relative }
 import ./rules/generator { Roof, last_roof_number }
 import ./rules/neighborhood { Delay }
 import ./rules/notes { Note, pinned_sweet_spot, true_notes }
-import ./rules/progress { Diary, Entry }
-import ./rules/sight
-
-live diary = storage.slot("diary", Diary())
+import ./rules/progress { Entry }
+import ./saves
 
 // Lining up a move costs nothing. The aerial only goes there when the player takes the turn.
 var lined_up: Heading? = none
 
 pub live roof = address.roof
-pub live current = sight.look(@diary.value, @roof)
-pub live notes = @diary.value.progress(@roof).notes
-pub live earned = awards_on(@roof)
+pub live current = saves.look(@roof)
+pub live notes = saves.notes_on(@roof)
+pub live earned = saves.awards_on(@roof)
 
 pub live aim: Heading = @lined_up else @current.heading()
 pub live is_aiming = not @current.is_bolted() and @aim != @current.heading()
@@ -51,7 +47,7 @@ pub fn turn() {
 }
 
 pub fn hold() {
-  catch_up()
+  saves.catch_up()
   take_turn(@current.heading())
 }
 
@@ -62,7 +58,7 @@ fn take_turn(heading: Heading) {
 
 // Returns false if another tab has turned the aerial away from that heading.
 pub fn bolt_at(heading: Heading) -> Bool {
-  catch_up()
+  saves.catch_up()
   if @current.heading() != heading { return false }
   record(:bolt)
   true
@@ -70,25 +66,18 @@ pub fn bolt_at(heading: Heading) -> Bool {
 
 // Stepping down from one turn rubs the guess out.
 pub fn adjust_delay(relative: Relative, change: Int) {
-  catch_up()
+  saves.catch_up()
   note = @notes.get(relative)
   delay = Delay.of(min((note.delay else 0) + change, @roof.weather.longest_delay))
   record(:note(relative, Note { ..note, delay }))
 }
 
 pub fn place_pin(relative: Relative, pin: Heading?) {
-  catch_up()
+  saves.catch_up()
   record(:note(relative, Note { ..@notes.get(relative), pin }))
 }
 
-// An entry that builds on the game so far needs the latest save, which this tab may not have heard
-// of yet.
-fn catch_up() { @diary.read_again() }
-
-fn record(entry: Entry) {
-  here = @roof
-  @diary.change(it => it.record(here, entry))
-}
+fn record(entry: Entry) { saves.record(@roof, entry) }
 
 pub fn visit_random_roof() {
   // Stepping on by less than a full lap can't land on the same roof.
@@ -100,5 +89,3 @@ pub fn visit_random_roof() {
 pub fn possible_bearings(relative: Relative) -> List<Heading>? {
   deduction.possible_bearings(@current, relative, try @shown_notes.get(relative).delay)
 }
-
-pub fn awards_on(played: Roof) -> List<Award> { awards.earned_on(@diary.value, played) }

@@ -3,6 +3,7 @@ import icons { Icon }
 import ../address
 import ../play
 import ../rules/generator { Roof, Weather }
+import ../saves
 import ./help { Help }
 
 pub view Masthead() {
@@ -29,7 +30,7 @@ pub view Masthead() {
 }
 
 view WeatherLink(roof: Roof) {
-  live stars = play.awards_on(roof).size
+  live stars = saves.awards_on(roof).size
 
   <a href={address.link(roof)} aria-current={if roof == play.roof { "page" }}>
     {roof.weather.title}
