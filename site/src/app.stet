@@ -22,7 +22,8 @@ claim never uses generator.generate except [sight.look]
 claim never uses sight.look except [saves.look, saves.awards_on]
 claim never uses progress.Diary.record except [play.record]
 
-// Bolting is final, so it has to go through the action that asks first.
+// Bolting is final, so it takes the player's yes, and goes through the action that asks for that.
+claim before saves.record(_, entry) { entry is not :bolt or dialog.confirm returned true }
 claim never uses play.bolt_at except [controls.ask_to_bolt]
 
 // Nothing is saved except by recording an entry.

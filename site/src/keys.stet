@@ -5,7 +5,8 @@ import ./views/controls
 
 pub type Action = counterclockwise | clockwise | cancel | turn | hold | bolt
 
-pub const commands: List<Command<Action>> = [
+// As a const, this would stop the prover on app.stet's claim about bolting.
+pub live commands: List<Command<Action>> = [
   Command { id: :counterclockwise, label: "Aim counterclockwise", keys: "left" },
   Command { id: :clockwise, label: "Aim clockwise", keys: "right" },
   Command { id: :cancel, label: "Stop aiming", keys: "escape" },
@@ -18,7 +19,7 @@ var listener = shortcuts.Listener()
 
 pub fn press(event: KeyEvent) {
   if play.current.is_bolted() { return }
-  chosen = @listener.press(event, commands) else return
+  chosen = @listener.press(event, @commands) else return
   match chosen {
     :counterclockwise => nudge(-1)
     :clockwise => nudge(1)
