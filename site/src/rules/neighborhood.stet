@@ -17,6 +17,9 @@ pub fn suits_everyone(viewers: Trio<Viewer>, heading: Heading) -> Bool {
 pub fn sweet_spot(viewers: Trio<Viewer>) -> List<Heading> {
   claim every heading: Heading { result.has(heading) == suits_everyone(viewers, heading) }
 
+  // None is listed twice, so the size is the number of headings that win.
+  claim every i in 1..result.size { result[i - 1] < result[i] }
+
   var found = List<Heading>()
   for heading in 0..notches {
     if suits_everyone(viewers, heading) { found.push(heading) }

@@ -78,7 +78,17 @@ pub type Diary { roofs: Map<Text, Progress> = Map() }
 
 pub Diary is Json
 
-pub fn Diary.new() -> Diary { Diary {} }
+pub fn Diary.new() -> Diary {
+  // A roof that hasn't been played has no turn, bolt or guess.
+  claim every roof: Roof {
+    Progress { turns, is_bolted, notes } = result.progress(roof)
+    turns.is_empty()
+      and not is_bolted
+      and every who: Relative { notes.get(who) == Note { delay: none, pin: none } }
+  }
+
+  Diary {}
+}
 
 fn key(roof: Roof) -> Text { "{roof.weather.name}-{roof.number}" }
 

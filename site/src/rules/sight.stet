@@ -50,6 +50,14 @@ pub proof fn keeps_the_secret(one: Game, other: Game) {
   claim identical(Sight(one), Sight(other))
 }
 
+// The page shows a game as over just when it's bolted, and gives each move the number of its turn.
+pub proof fn tells_the_turns(game: Game, turn: Size) {
+  spec seen = Sight(game)
+  spec drift_size = game.neighborhood.drift.size
+  claim seen.is_bolted() == game.is_bolted
+  claim seen.drift_size() == drift_size and seen.turn_at(drift_size - 1 + turn) == turn
+}
+
 // This is the page's only way to a roof's neighborhood, as app.stet claims.
 pub fn look(diary: Diary, roof: Roof) -> Sight {
   claim never panics
