@@ -7,7 +7,7 @@ import ./rules/notes { Note }
 import ./rules/progress { Diary, Entry }
 import ./rules/sight { Sight }
 
-live diary = storage.slot("diary", Diary())
+live diary = storage.slot("diary", Diary(), from_text: Diary.read)
 
 pub fn look(roof: Roof) -> Sight { sight.look(@diary.value, roof) }
 

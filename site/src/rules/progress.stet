@@ -76,7 +76,7 @@ fn with_entry(take progress: Progress, entry: Entry) -> Progress {
 // The player's progress on every roof that they've tried. Other modules can only add an entry.
 pub type Diary { roofs: Map<Text, Progress> = Map() }
 
-pub Diary is Json
+pub Diary is Json { is_saved = true }
 
 pub fn Diary.new() -> Diary {
   // A roof that hasn't been played has no turn, bolt or guess.
@@ -88,6 +88,19 @@ pub fn Diary.new() -> Diary {
   }
 
   Diary {}
+}
+
+data UnreadDiary is Json { roofs: Map<Text, json.RawJson> = Map() }
+
+// A damaged save is read a roof at a time, so that its sound games are kept.
+pub fn Diary.read(saved: Str) -> Diary? {
+  if json.try_decode<Diary>(saved) is some(whole) { return whole }
+  var diary = Diary()
+  for name, written in (try json.try_decode<UnreadDiary>(saved)).roofs {
+    diary.roofs[name] = json.try_decode<Progress>(written.text()) else continue
+  }
+
+  diary
 }
 
 fn key(roof: Roof) -> Text { "{roof.weather.name}-{roof.number}" }

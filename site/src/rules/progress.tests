@@ -16,5 +16,17 @@ test "a diary reads back as it was saved" (entries: List<(Roof, Entry)>) {
   var diary = Diary()
   for (played, entry) in entries { diary.record(played, entry) }
 
-  expect json.try_decode<Diary>(json.encode(diary)) == diary
+  expect Diary.read(json.encode(diary)) == diary
+}
+
+test "whatever one roof's save holds, the games on the others are kept" (
+  earlier: Progress,
+  later: Progress,
+  damage: json.Sample,
+) {
+  place = each(`?`, `{"turns":[1,?]}`, `{"notes":{"gran":{"pin":?},"dad":{},"pip":{}}}`)
+  damaged = json.decode<json.RawJson>(place.replace("?", damage.tree().json()))
+  saved = json.fill(`{"roofs": {"calm-1": ?, "calm-2": ?, "calm-3": ?}}`, earlier, damaged, later)
+  diary = Diary.read(saved) else panic("the sound games can be read")
+  expect diary.progress(roof(:calm, 1)) == earlier and diary.progress(roof(:calm, 3)) == later
 }
