@@ -1,4 +1,5 @@
-import test_tabs { css, open_blank_tab }
+import test_tabs { css, open_blank_tab, open_tab }
+import ./helpers { open_roof }
 
 with test_tabs
 
@@ -13,4 +14,15 @@ test "a damaged game on one roof costs no other roof its game" {
 
   // The damaged game is set aside, and not erased.
   expect tab.stored_keys(:local).any(name => tab.stored(:local, name) == saved)
+}
+
+test "a tab whose save failed goes back to saving, even if another tab has saved since" {
+  (first, second) = (open_roof(), open_tab("/?roof=5"))
+  first.set_storage_full(true)
+  first.click("Hold it")
+  first.set_storage_full(false)
+  second.click("Hold it")
+  first.click("Hold it")
+  for tab in [first, second] { tab.reload() }
+  expect first.count(css(".shout")) == 6 and second.count(css(".shout")) == 3
 }
