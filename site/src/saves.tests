@@ -26,3 +26,23 @@ test "a tab whose save failed goes back to saving, even if another tab has saved
   for tab in [first, second] { tab.reload() }
   expect first.count(css(".shout")) == 6 and second.count(css(".shout")) == 3
 }
+
+test "whichever saves fail, each tab's game is saved whole once there's room" {
+  set_time_limit(120s)
+  tabs = [open_roof(), open_tab("/?roof=5")]
+  var turns = [0, 0]
+  for _ in 0..3 {
+    (player, is_full) = (each(0, 1), each(false, true))
+    tabs[player].set_storage_full(is_full)
+    tabs[player].press("h")
+    tabs[player].set_storage_full(false)
+    turns[player] += 1
+  }
+
+  for tab in tabs { tab.click("Dad is further behind") }
+  for player, tab in tabs {
+    tab.reload()
+    expect tab.count(css(".shout")) == 3 * turns[player]
+    expect tab.texts(css(".dad output")) == ["1"]
+  }
+}
