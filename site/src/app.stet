@@ -26,8 +26,8 @@ claim never uses progress.Diary.record except [play.record]
 claim before saves.record(_, entry) { entry is not :bolt or dialog.confirm returned true }
 claim never uses play.bolt_at except [controls.ask_to_bolt]
 
-// Nothing is saved except by recording an entry.
-claim never uses Storage.set except [play.record]
+// Nothing is saved except by recording an entry, or by trying a failed save again.
+claim never uses Storage.set except [play.record, saves.save_again]
 
 view Page() {
   <div class="page dark" on.keydown={keys.press(event)}>

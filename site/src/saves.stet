@@ -7,7 +7,12 @@ import ./rules/notes { Note }
 import ./rules/progress { Diary, Entry }
 import ./rules/sight { Sight }
 
-live diary = storage.slot("diary", Diary(), from_text: Diary.read)
+const storage_key = "diary"
+
+live diary = storage.slot(storage_key, Diary(), from_text: Diary.read)
+
+// The text that the browser held when this tab last caught up.
+var caught_up_to = ""
 
 pub fn look(roof: Roof) -> Sight { sight.look(@diary.value, roof) }
 
@@ -15,8 +20,24 @@ pub fn notes_on(roof: Roof) -> Trio<Note> { @diary.value.progress(roof).notes }
 
 pub fn awards_on(roof: Roof) -> List<Award> { awards.earned_on(@diary.value, roof) }
 
-pub fn record(roof: Roof, entry: Entry) { @diary.change(it => it.record(roof, entry)) }
+pub fn record(roof: Roof, entry: Entry) {
+  catch_up()
+  @diary.change(it => it.record(roof, entry))
+}
 
 // An entry that builds on the game so far needs the latest save, which this tab may not have heard
 // of yet.
-pub fn catch_up() { @diary.read_again() }
+pub fn catch_up() {
+  if @diary.has_failed { save_again() } else { @diary.read_again() }
+  @caught_up_to = stored()
+}
+
+fn stored() -> Text { Storage.get(:local, storage_key) else "" }
+
+// After a failed save, a slot neither takes in another tab's saves nor writes over them. It would
+// never save again, unless the two were joined.
+fn save_again() {
+  var joined = copy @diary.value
+  joined.take_changes(Diary.read(@caught_up_to) else Diary(), Diary.read(stored()) else Diary())
+  @diary.set(joined)
+}

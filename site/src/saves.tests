@@ -46,3 +46,15 @@ test "whichever saves fail, each tab's game is saved whole once there's room" {
     expect tab.texts(css(".dad output")) == ["1"]
   }
 }
+
+test "a tab whose save failed doesn't unbolt a roof that another tab has bolted" {
+  (first, second) = (open_roof(), open_roof())
+  first.set_storage_full(true)
+  first.click("Hold it")
+  first.set_storage_full(false)
+  helpers.turn_to(second, 210)
+  helpers.bolt(second)
+  first.press("h")
+  second.reload()
+  for tab in [first, second] { expect tab.is_visible("Bolted at 210° after 1 turn.") }
+}

@@ -117,3 +117,27 @@ pub fn Diary.record(edit self, roof: Roof, entry: Entry) {
 
   @roofs.get_or_insert(key(roof), Progress {}).record(entry)
 }
+
+// Takes the games that have changed from one save to a later one, and keeps its own on other roofs.
+pub fn Diary.take_changes(edit self, earlier: Diary, later: Diary) {
+  claim every roof: Roof {
+    if later.roofs.get(key(roof)) is some(theirs) and earlier.roofs.get(key(roof)) != theirs {
+      identical(@progress(roof), theirs)
+    } else {
+      identical(@progress(roof), (old self).progress(roof))
+    }
+  }
+
+  for name, theirs in later.roofs {
+    invariant every other: Text {
+      is_done = later.roofs.has(other) and not _rest.has(other)
+      is_taken = is_done and earlier.roofs.get(other) != later.roofs.get(other)
+      identical(
+        @roofs.get(other),
+        if is_taken { later.roofs.get(other) } else { (old @roofs).get(other) },
+      )
+    }
+
+    if earlier.roofs.get(name) != theirs { @roofs[name] = theirs }
+  }
+}
