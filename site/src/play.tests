@@ -160,6 +160,12 @@ test "a hold in a stale tab doesn't turn the aerial back" {
   expect tab.texts(css(".move:not(.early)")) == ["1 180°", "2 hold"]
 }
 
+test "a turn in a stale tab isn't spent on a hold, if the aerial is already there" {
+  tab = open_stale_tab()
+  turn_to(tab, 180)
+  expect tab.texts(css(".move:not(.early)")) == ["1 180°"]
+}
+
 test "a stale tab doesn't bolt the aerial at a heading that it didn't ask about" {
   tab = open_stale_tab()
   tab.click("Bolt it at 300°")
