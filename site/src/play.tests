@@ -173,3 +173,31 @@ test "a stale tab doesn't bolt the aerial at a heading that it didn't ask about"
   expect tab.is_visible("Bolt it at 180°")
   expect tab.is_visible("The aerial has moved, so it wasn't bolted.")
 }
+
+type Control = turn | hold | delay | pin
+
+test "a stale tab saves just what it would have, had it heard of the other tab's save" {
+  set_time_limit(120s)
+  game = each(
+    `{"turns":[21]}`,
+    `{"turns":[12]}`,
+    `{"notes":{"gran":{},"dad":{"delay":2,"pin":9},"pip":{}}}`,
+  )
+  control: Control = each(:turn, :hold, :delay, :pin)
+
+  saved = [false, true].map(is_heard => {
+    tab = open_tab("/?weather=breezy&roof=1", browser: "{is_heard}")
+    tab.press("right")
+    tab.store(:local, "diary", `{"roofs":{"breezy-1":` + game + `}}`, is_heard: is_heard)
+    match control {
+      :turn => tab.press("t")
+      :hold => tab.press("h")
+      :delay => guess_delay(tab, "Dad", 1)
+      :pin => pin(tab, "dad", 90)
+    }
+
+    tab.stored(:local, "diary")
+  })
+
+  expect saved[0] == saved[1]
+}
