@@ -43,6 +43,7 @@ pub fn nudge_aim(clockwise: Int) { aim_at(rotated(@aim, clockwise)) }
 pub fn cancel_aim() { @lined_up = none }
 
 pub fn turn() {
+  saves.catch_up()
   if @is_aiming { take_turn(@aim) }
 }
 
