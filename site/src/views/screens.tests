@@ -72,3 +72,11 @@ test "each relative's last word goes by their own picture" {
     "“Three, two, one, liftoff!”",
   ]
 }
+
+test "a game that's played afresh after its save was cleared isn't held at the replay's place" {
+  tab = finished_game()
+  tab.type("Moment", "0")
+  tab.store(:local, "diary", none)
+  helpers.turn_to(tab, 330)
+  expect drawn_at(tab, ".dial .aerial") == [330]
+}
