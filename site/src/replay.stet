@@ -10,6 +10,9 @@ pub live last_step = play.current.path.size - 1
 pub live step = min(@rewound_to else @last_step, @last_step)
 pub live path_so_far: List<Heading> = play.current.path[..=@step]
 
+// The dial draws the aerial at this step, so only a finished game may be rewound.
+tested claim play.current.is_bolted() or @step == @last_step
+
 task forget_place {
   restart on play.roof
 
