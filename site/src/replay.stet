@@ -14,7 +14,8 @@ pub live path_so_far: List<Heading> = play.current.path[..=@step]
 tested claim play.current.is_bolted() or @step == @last_step
 
 task forget_place {
-  restart on play.roof
+  // Clearing the browser's saves starts a game afresh on the same roof.
+  restart on play.roof, play.current.is_bolted()
 
   run.stop()
   @rewound_to = none
