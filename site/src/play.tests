@@ -37,6 +37,14 @@ test "an address that names no real roof opens today's" {
   expect tab.is_visible("Today's roof, no. 60")
 }
 
+test "a reload after midnight keeps the game that was begun on today's roof" {
+  tab = open_tab("/")
+  tab.click("Hold it")
+  wait(16h)
+  tab.reload()
+  expect tab.count(css(".shout")) == 3
+}
+
 test "two tabs on one roof write the same log" {
   (first, second) = (open_roof(), open_roof())
   turn_to(first, 180)
