@@ -45,6 +45,21 @@ test "a reload after midnight keeps the game that was begun on today's roof" {
   expect tab.count(css(".shout")) == 3
 }
 
+test "once a game is begun, a reload changes nothing, however long the tab was open" {
+  set_time_limit(120s)
+  tab = open_tab(each("/", "/?weather=gale&roof=x", "/?roof=61"))
+  match each("turn", "guess", "bolt") {
+    "turn" => tab.click("Hold it")
+    "guess" => guess_delay(tab, "Dad", 1)
+    _ => helpers.bolt(tab)
+  }
+
+  wait(each(1h, 16h))
+  before = tab.screen()
+  tab.reload()
+  expect tab.screen() == before
+}
+
 test "two tabs on one roof write the same log" {
   (first, second) = (open_roof(), open_roof())
   turn_to(first, 180)
