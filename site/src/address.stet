@@ -6,15 +6,31 @@ import ./rules/generator { Roof, RoofNumber, Weather, last_roof_number }
 
 const first_day = time.Date { year: 2027, month: 1, day: 1 }
 
+pub var todays_number = number_now()
+
 // This is read once, so that midnight doesn't change the roof under a player's feet.
-pub var todays_number = number_for(locale.local_date(Clock.now()) else first_day)
+var opening_number = number_now()
 
 pub live roof = Roof {
   weather: Weather.from_name(router.query("weather") else "") else :calm,
-  number: asked_number() else @todays_number,
+  number: asked_number() else @opening_number,
+}
+
+task follow_calendar {
+  while true {
+    await sleep(1m)
+    @todays_number = number_now()
+  }
+}
+
+// An address without a number would open another roof if it were reloaded tomorrow.
+pub fn name_roof() {
+  if asked_number() is none { router.replace(link(@roof)) }
 }
 
 fn asked_number() -> RoofNumber? { RoofNumber.of(try (try router.query("roof")).to_int()) }
+
+fn number_now() -> RoofNumber { number_for(locale.local_date(Clock.now()) else first_day) }
 
 fn number_for(day: time.Date) -> RoofNumber {
   (day.day_number() - first_day.day_number()).floor_mod(last_roof_number) + 1

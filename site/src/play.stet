@@ -78,7 +78,10 @@ pub fn place_pin(relative: Relative, pin: Heading?) {
   record(:note(relative, Note { ..@notes.get(relative), pin }))
 }
 
-fn record(entry: Entry) { saves.record(@roof, entry) }
+fn record(entry: Entry) {
+  saves.record(@roof, entry)
+  address.name_roof()
+}
 
 pub fn visit_random_roof() {
   // Stepping on by less than a full lap can't land on the same roof.

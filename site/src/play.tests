@@ -34,7 +34,9 @@ test "an address that names no real roof opens today's" {
   expect tab.is_visible("Today's roof, no. 60")
   expect tab.texts(css("nav [aria-current]")) == ["Calm"]
   wait(24h)
-  expect tab.is_visible("Today's roof, no. 60")
+  expect tab.texts(css("header .roof")) == ["Roof no. 60 · Today's"]
+  tab.click("Today's")
+  expect tab.is_visible("Today's roof, no. 61")
 }
 
 test "a reload after midnight keeps the game that was begun on today's roof" {
@@ -58,6 +60,21 @@ test "once a game is begun, a reload changes nothing, however long the tab was o
   before = tab.screen()
   tab.reload()
   expect tab.screen() == before
+}
+
+test "the first turn puts the roof in the address, and leaves the focus on the dial" {
+  tab = open_tab("/")
+  tab.press("right")
+  expect tab.address() == "/"
+  tab.press("enter")
+  expect tab.address() == "/?weather=calm&roof=60" and tab.is_focused("Aim")
+}
+
+test "a first guess, which puts the roof in the address, keeps the aim" {
+  tab = open_tab("/")
+  tab.click("Aim clockwise")
+  guess_delay(tab, "Dad", 1)
+  expect tab.is_visible("Turn to 15°")
 }
 
 test "two tabs on one roof write the same log" {
