@@ -28,13 +28,15 @@ There's a star each for three pictures, for getting them before the shows start,
 
 The first shouts are about the turns before you climbed up, when only the wind moved the aerial. Those moves are in the log too. Whatever a relative hadn't got round to when you bolt it is marked "unsaid".
 
-There are 9,999 roofs in each weather. The page opens on today's, and an address such as `?weather=gale&roof=12` names any other. Each game is saved in the browser, and a bolted roof stays bolted.
+There are 9,999 roofs in each weather. The page opens on today's, and an address such as `?weather=gale&roof=12` names any other. Your first turn, guess or bolt puts the roof in the address, so a reload after midnight keeps it.
+
+Each game is saved in the browser, and a bolted roof stays bolted. If a save fails, the game goes on, and it's saved with your next move once there's room. If another tab has saved a game on the same roof meanwhile, that's the one that's kept.
 
 ## The rules that it keeps
 
 ### Proved
 
-These hold for the code in site/src/rules.
+All but the last of these are about the code in site/src/rules.
 
 - **Every shout is truthful.** It compares two consecutive positions, exactly that relative's delay ago. It's "better" just when the later one is nearer their transmitter, and "worse" just when it's further. No turn changes a delay.
 - **Every neighborhood can be won.** None can exist unless some heading gives all three channels a watchable picture. Each roof has its weather's number of winning headings, starts on none of them, and has no delay longer than its weather allows.
@@ -43,11 +45,14 @@ These hold for the code in site/src/rules.
 - **The rings and the gold follow your guesses.** A bearing is lit just when a transmitter there, at the guessed delay, would have given all of that relative's shouts. So the right delay always lights the real one. A heading is gold just when it's within reach of all three pins.
 - **The stars are fair.** The first is earned just when the aerial is bolted within reach of all three transmitters, and the second when that also took no more turns than the weather allows. The third is earned just when all three delays are right, and the fourth when all three pins are.
 - **What's recorded is what you did.** A turn adds that turn, a note changes that relative's guess, and a bolt bolts the aerial. None of them does anything else, and after a bolt nothing changes.
-- **Each roof has its own game.** Recording on one leaves every other roof and weather alone. Playing a saved game's turns again never panics.
+- **Each roof has its own game.** It starts with no turn, guess or bolt. Recording on one leaves every other roof and weather alone. Playing a saved game's turns again never panics.
+- **Joining two tabs' saves keeps each game whole.** A roof gets the other tab's game just when that tab has changed it, and otherwise keeps its own. That the page joins the right saves after one fails is only tested.
+- **Bolting takes your yes.** The page records a bolt only after you've accepted a question. What the question says is only tested. This proof rests on Stet's experimental model of a page.
 
 ### Where the proofs stop
 
-- No proof says what a view draws, or that a control records the right entry on the right roof. The compiler does check the claims in app.stet: the page reaches the generator only through `sight.look`, and saves only through `play.record`, and only `ask_to_bolt` calls `play.bolt_at`.
+- No proof says what a view draws, or that a control records the right entry on the right roof. The compiler does check the claims in app.stet: the page reaches the generator only through `sight.look`, which it reaches only through saves.stet. It saves only through `play.record` and `saves.save_again`, and only `ask_to_bolt` calls `play.bolt_at`.
+- saves.stet itself is only tested. No claim stops it from saving the wrong diary, or from looking at one of its own making.
 - The reaches are shown on purpose, as the pins' arcs. With the number of winning headings, they hint at how far apart the transmitters are. The generator also never starts near a winning heading, puts two transmitters on one bearing, or gives all three relatives one delay.
 - The secret is kept from the screen, and not from someone who runs the page's code or bolts the same roof in another browser.
 - The browser's storage has no lock, so if two tabs save within a few milliseconds, one entry can be lost.
@@ -55,14 +60,15 @@ These hold for the code in site/src/rules.
 ### Checked as it runs
 
 - The generator checks the winning headings and the start of each neighborhood that it draws, and draws again until one passes.
-- A save is checked as it's read. If any of it is damaged, the games on all roofs are set aside.
+- A save is checked as it's read. If one roof's game is damaged, that roof starts afresh. If the save can't be split into roofs, they all do. The damaged text stays in the browser's storage under another key, and the player isn't told.
 
 ### Only tested
 
-- **A roof never changes,** since a save or a link names it only by its weather and number. A test has digests of all 29,997 puzzles, which also shows that the generator finishes. It runs as native code, and page tests try a few roofs as JavaScript. `stet test --js site/src/rules/generator.tests` tries them all that way.
+- **A roof never changes,** since a save or a link names it only by its weather and number. A test has digests of all 29,997 puzzles, which also shows that the generator finishes. It runs as native code, and `stet test --scripts` runs it as JavaScript too.
 - There's enough time. On the first 100 roofs in each weather, a simple program that sees only the shouts always finds every delay and transmitter, and on at least 90 it does so in time.
-- Games survive a reload, and saves from the first version still open. Tabs share them, and a tab that has missed another's save doesn't undo it.
-- Bolting asks first, and bolts only at the heading that it asked about.
+- Games survive a reload, and saves from the first version still open. Tabs share them, and a tab that has missed another's save doesn't undo it. A damaged game costs no other roof its own.
+- The aerial is bolted only at the heading that the question named.
+- Only a finished game is ever rewound, so until then the dial shows the aerial where it is.
 - The page keeps the secret. Two pairs of roofs with the same shouts and different answers are played side by side, and read the same until they're bolted.
 - The page draws what the rules say, and its controls do what they say. Page tests read back the log, the dial, the verdict and the screens, and compare them with a game worked out by hand.
 
@@ -72,6 +78,7 @@ These hold for the code in site/src/rules.
 |-|-|
 | rules/ | The game, as plain types and functions with their claims |
 | rules/sight.stet | All that the page is told about a game, and the proof that it keeps the secret |
+| saves.stet | The diary that the browser keeps |
 | play.stet, replay.stet, address.stet | The page's state |
 | app.stet, keys.stet, views/ | The views, each with its style sheet, and the shortcuts |
 
