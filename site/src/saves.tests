@@ -1,5 +1,6 @@
+import random
 import test_tabs { css, open_blank_tab, open_tab }
-import ./helpers { open_roof }
+import ./helpers { open_roof, turn_to }
 
 with test_tabs
 
@@ -52,9 +53,52 @@ test "a tab whose save failed doesn't unbolt a roof that another tab has bolted"
   first.set_storage_full(true)
   first.click("Hold it")
   first.set_storage_full(false)
-  helpers.turn_to(second, 210)
+  turn_to(second, 210)
   helpers.bolt(second)
   first.press("h")
   second.reload()
   for tab in [first, second] { expect tab.is_visible("Bolted at 210° after 1 turn.") }
+}
+
+test "unsaved turns are kept on a roof that another tab began" {
+  first = open_tab("/?weather=calm&roof=1")
+  first.set_storage_full(true)
+  first.click("Hold it")
+  first.set_storage_full(false)
+  turn_to(open_roof(), 180)
+  first.set_storage_full(true)
+  first.click("Breezy")
+  for _ in 0..3 { first.press("h") }
+  expect first.texts(css(".move:not(.early)")) == ["1 180°", "2 hold", "3 hold", "4 hold"]
+}
+
+// A plain model of two tabs and two roofs. It counts each roof's saved turns, and the turns that
+// each tab has taken there since.
+data Tally { saved: [Int; 2] = [0, 0], unsaved: [[Int; 2]; 2] = [[0, 0], [0, 0]] }
+
+fn Tally.save(edit self, player: Int) {
+  for roof in 0..2 {
+    if @unsaved[player][roof] == 0 { continue }
+    @saved[roof] += @unsaved[player][roof]
+
+    // The game that's saved first wins.
+    for edit turns in @unsaved { turns[roof] = 0 }
+  }
+}
+
+test "no turn removes a shout, unless another tab's saved game has won that roof" {
+  set_time_limit(120s)
+  var rng = random.new(each(0..6))
+  tabs = [open_roof(), open_roof()]
+  var tally = Tally {}
+  for _ in 0..25 {
+    (player, roof, is_full) = (rng.below(2), rng.below(2), rng.below(3) > 0)
+    tab = tabs[player]
+    tab.set_storage_full(is_full)
+    tab.click(["Calm", "Breezy"][roof])
+    tab.press("h")
+    tally.unsaved[player][roof] += 1
+    if not is_full { tally.save(player) }
+    expect tab.count(css(".shout")) == 3 * (tally.saved[roof] + tally.unsaved[player][roof])
+  }
 }
