@@ -68,6 +68,7 @@ All but the last of these are about the code in site/src/rules.
 - There's enough time. On the first 100 roofs in each weather, a simple program that sees only the shouts always finds every delay and transmitter, and on at least 90 it does so in time.
 - Games survive a reload, and saves from the first version still open. Tabs share them, and a tab that has missed another's save doesn't undo it. A damaged game costs no other roof its own.
 - No turn removes a shout, whichever saves fail, unless another tab's saved game has won that roof. Two tabs are compared with a plain model.
+- Midnight never changes the roof that's on the screen.
 - The aerial is bolted only at the heading that the question named.
 - Only a finished game is ever rewound, so until then the dial shows the aerial where it is.
 - The page keeps the secret. Two pairs of roofs with the same shouts and different answers are played side by side, and read the same until they're bolted.

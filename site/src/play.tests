@@ -62,6 +62,26 @@ test "once a game is begun, a reload changes nothing, however long the tab was o
   expect tab.screen() == before
 }
 
+test "midnight never changes the roof on the screen, whatever the first entry after it is" {
+  set_time_limit(120s)
+  tab = open_tab(each("/", "/?weather=gale&roof=x"))
+  weather = tab.texts(css("nav [aria-current]"))
+  wait(24h)
+  entry = each("turn", "guess", "bolt")
+  match entry {
+    "turn" => tab.click("Hold it")
+    "guess" => guess_delay(tab, "Dad", 1)
+    _ => helpers.bolt(tab)
+  }
+
+  expect tab.texts(css("header .roof")) == ["Roof no. 60 · Today's"]
+  expect tab.texts(css("nav [aria-current]")) == weather
+  expect tab.count(css(".shout")) == if entry == "turn" { 3 } else { 0 }
+  before = tab.screen()
+  tab.reload()
+  expect tab.screen() == before
+}
+
 test "the first turn puts the roof in the address, and leaves the focus on the dial" {
   tab = open_tab("/")
   tab.press("right")
