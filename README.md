@@ -18,7 +18,7 @@ It's a web page of HTML and SVG, written in Stet. Stet's pages are experimental,
 
 The keys are ← and → to aim, T to turn, H to hold and B to bolt.
 
-There's a star each for three pictures, for getting them before the shows start, for the three delays and for the three exact pins. You can play on after the shows have started.
+There's a star each for three pictures, for getting them before the shows start, for the three delays and for the three exact pins. Being sure in time isn't promised on every roof. You can play on after the shows have started.
 
 | Weather | Turns behind | Winning headings, of 24 | Turns before the shows |
 |-|-|-|-|
@@ -65,7 +65,7 @@ All but the last of these are about the code in site/src/rules.
 ### Only tested
 
 - **A roof never changes,** since a save or a link names it only by its weather and number. A test has digests of all 29,997 puzzles, which also shows that the generator finishes. It runs as native code, and `stet test --scripts` runs it as JavaScript too.
-- There's enough time. On the first 100 roofs in each weather, a simple program that sees only the shouts always finds every delay and transmitter, and on at least 90 it does so in time.
+- There's usually enough time. On the first 100 roofs in each weather, a simple program that sees only the shouts always finds every delay and transmitter, and on at least 90 it does so in time.
 - Games survive a reload, and saves from the first version still open. Tabs share them, and a tab that has missed another's save doesn't undo it. A damaged game costs no other roof its own.
 - No turn removes a shout, whichever saves fail, unless another tab's saved game has won that roof. Two tabs are compared with a plain model.
 - Midnight never changes the roof that's on the screen.
