@@ -102,3 +102,21 @@ test "no turn removes a shout, unless another tab's saved game has won that roof
     expect tab.count(css(".shout")) == 3 * (tally.saved[roof] + tally.unsaved[player][roof])
   }
 }
+
+test "the page says “Not saved” after each turn and the bolt, though the notice was dismissed" {
+  tab = open_roof()
+  tab.set_storage_full(true)
+  expect not tab.is_visible("Not saved")
+  tab.click("Hold it")
+  tab.click("Dismiss")
+  expect tab.is_visible("Not saved")
+  for degrees in [180, 90, 270, 210] {
+    turn_to(tab, degrees)
+    expect tab.is_visible("Not saved")
+  }
+
+  helpers.bolt(tab)
+  expect tab.is_visible("Not saved")
+  tab.click("Gale")
+  expect tab.is_visible("Not saved")
+}
