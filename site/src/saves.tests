@@ -100,6 +100,7 @@ test "no turn removes a shout, unless another tab's saved game has won that roof
     tally.unsaved[player][roof] += 1
     if not is_full { tally.save(player) }
     expect tab.count(css(".shout")) == 3 * (tally.saved[roof] + tally.unsaved[player][roof])
+    expect tab.is_visible("Not saved") == (tally.unsaved[player] != [0, 0])
   }
 }
 
@@ -119,4 +120,40 @@ test "the page says “Not saved” after each turn and the bolt, though the not
   expect tab.is_visible("Not saved")
   tab.click("Gale")
   expect tab.is_visible("Not saved")
+}
+
+test "“Not saved” shows just when a reload would lose something" {
+  set_time_limit(120s)
+  tab = open_roof()
+  for is_full in [true, each(true, false)] {
+    if tab.is_visible("Replay") { break }
+    tab.set_storage_full(is_full)
+    match each("turn", "delay", "pin", "bolt") {
+      "turn" => tab.press("h")
+
+      // A second guess of the same kind rubs out the first.
+      "delay" if tab.is_enabled("Dad is less far behind") => tab.click("Dad is less far behind")
+      "delay" => tab.click("Dad is further behind")
+      "pin" => helpers.pin(tab, "dad", 90)
+      _ => helpers.bolt(tab)
+    }
+  }
+
+  (is_warned, log) = (tab.is_visible("Not saved"), tab.texts(css(".notebook")))
+  pins = helpers.drawn_at(tab, ".mast")
+  tab.reload()
+  is_kept = tab.texts(css(".notebook")) == log and helpers.drawn_at(tab, ".mast") == pins
+  expect is_warned == not is_kept
+}
+
+test "nothing is unsaved once another tab's game has won, though there's still no room" {
+  (first, second) = (open_roof(), open_roof())
+  first.set_storage_full(true)
+  first.press("h")
+  expect first.is_visible("Not saved")
+  first.set_storage_full(false)
+  helpers.bolt(second)
+  first.set_storage_full(true)
+  first.press("h")
+  expect first.is_visible("Replay") and not first.is_visible("Not saved")
 }
