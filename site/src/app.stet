@@ -14,6 +14,7 @@ import ./views/log { Notebook }
 import ./views/masthead { Masthead }
 import ./views/next { NextSteps }
 import ./views/screens { ReplayControls, Screens }
+import ./views/unsaved { UnsavedWarning }
 import ./views/verdict { Verdict }
 
 // No view or handler can get at a roof's answers, except through a Sight. Nor can one peek at them
@@ -42,6 +43,7 @@ view Page() {
       }
       <Notebook/>
     </main>
+    <UnsavedWarning/>
     <dialog.ConfirmDialog/>
     <toasts.ToastList/>
   </div>

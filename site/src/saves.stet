@@ -14,6 +14,10 @@ live diary = storage.slot(storage_key, Diary(), from_text: Diary.read)
 // The text that the browser held when this tab last caught up.
 var caught_up_to = ""
 
+// A save can fail with nothing to lose, as when the only unsaved guess has been rubbed out again.
+pub live is_unsaved =
+  @diary.has_failed and not @diary.value.has_same_games(Diary.read(@caught_up_to) else Diary())
+
 pub fn look(roof: Roof) -> Sight { sight.look(@diary.value, roof) }
 
 pub fn notes_on(roof: Roof) -> Trio<Note> { @diary.value.progress(roof).notes }

@@ -105,7 +105,17 @@ pub fn Diary.read(saved: Str) -> Diary? {
 
 fn key(roof: Roof) -> Text { "{roof.weather.name}-{roof.number}" }
 
-pub fn Diary.progress(self, roof: Roof) -> Progress { @roofs.get(key(roof)) else Progress {} }
+fn Diary.saved_as(self, name: Str) -> Progress { @roofs.get(name) else Progress {} }
+
+pub fn Diary.progress(self, roof: Roof) -> Progress { @saved_as(key(roof)) }
+
+// A roof that's missing from one diary matches a blank game in the other.
+pub fn Diary.has_same_games(self, other: Diary) -> Bool {
+  claim result == every name: Text { @saved_as(name) == other.saved_as(name) }
+
+  @roofs.all((name, game) => game == other.saved_as(name))
+    and other.roofs.all((name, game) => game == @saved_as(name))
+}
 
 pub fn Diary.record(edit self, roof: Roof, entry: Entry) {
   claim identical(@progress(roof), with_entry((old self).progress(roof), entry))
