@@ -10,9 +10,18 @@ from pathlib import Path
 
 LEAST_CONTRAST = 4.5  # This is WCAG's minimum for text.
 
+FAIL_TO_SAVE = 'tab.set_storage_full(true); tab.press("h")'
+
 # Each scene has a name, the steps that lead to it, and a selector for its buttons.
 SCENES = [
-    ("notice", 'tab.set_storage_full(true); tab.press("h")', "#notices button"),
+    ("light", FAIL_TO_SAVE, "button:enabled"),
+    ("dark", f"tab.set_dark_mode(true); {FAIL_TO_SAVE}", "button:enabled"),
+    ("question", f'{FAIL_TO_SAVE}; tab.press("b"); tab.hover("Dismiss")', "dialog button"),
+    (
+        "bolted",
+        'tab.press("b"); tab.click("Bolt it"); tab.click("Copy result")',
+        ".rooftop button, .toast button",
+    ),
 ]
 
 
