@@ -73,6 +73,7 @@ All but the last of these are about the code in site/src/rules.
 - The aerial is bolted only at the heading that the question named.
 - Only a finished game is ever rewound, so until then the dial shows the aerial where it is.
 - The page keeps the secret. Two pairs of roofs with the same shouts and different answers are played side by side, and read the same until they're bolted.
+- Buttons can be read, a notice's too. `stet test --scripts` measures their contrast in pictures of the page, which needs Python 3.
 - The page draws what the rules say, and its controls do what they say. Page tests read back the log, the dial, the verdict and the screens, and compare them with a game worked out by hand.
 
 ## The code

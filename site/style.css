@@ -21,8 +21,9 @@
 html, body { background: var(--night); color: var(--chalk) }
 dialog, .toast { background: var(--panel) }
 
-:where(button:not(.primary, .ghost, .plain)) { background: var(--panel); border-color: var(--line) }
-:where(button:not(.primary, .plain):enabled:hover) { background: var(--line) }
+/* Stet's notices have colors of their own. */
+:where(button:not(.primary, .ghost, .plain, #notices *)) { background: var(--panel); border-color: var(--line) }
+:where(button:not(.primary, .plain, #notices *):enabled:hover) { background: var(--line) }
 
 .gran { --relative: #c9a2ff }
 .dad { --relative: #ffc45e }
