@@ -1,5 +1,5 @@
 import random
-import test_tabs { css, open_blank_tab, open_tab }
+import test_tabs { css, open_blank_tab, open_tab, wait }
 import ./helpers { open_roof, turn_to }
 
 with test_tabs
@@ -104,7 +104,7 @@ test "no turn removes a shout, unless another tab's saved game has won that roof
   }
 }
 
-test "the page says “Not saved” after each turn and the bolt, though the notice was dismissed" {
+test "a game is “Not saved” after each turn and the bolt, until a minute with room saves it" {
   tab = open_roof()
   tab.set_storage_full(true)
   expect not tab.is_visible("Not saved")
@@ -120,6 +120,14 @@ test "the page says “Not saved” after each turn and the bolt, though the not
   expect tab.is_visible("Not saved")
   tab.click("Gale")
   expect tab.is_visible("Not saved")
+  tab.back()
+
+  tab.set_storage_full(false)
+  wait(1m)
+  expect not tab.is_visible("Not saved")
+  tab.reload()
+  expect tab.is_visible("Bolted at 210° after 5 turns.")
+  expect tab.count(css(".shout")) == 15 and tab.count(css(".earned")) == 2
 }
 
 test "“Not saved” shows just when a reload would lose something" {
