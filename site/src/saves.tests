@@ -165,3 +165,45 @@ test "nothing is unsaved once another tab's game has won, though there's still n
   first.press("h")
   expect first.is_visible("Replay") and not first.is_visible("Not saved")
 }
+
+test "any entry is saved within a minute of there being room, however long that took" {
+  set_time_limit(120s)
+  tab = open_roof()
+  tab.set_storage_full(true)
+  match each("turn", "guess", "bolt") {
+    "turn" => tab.press("h")
+    "guess" => tab.click("Dad is further behind")
+    _ => helpers.bolt(tab)
+  }
+
+  log = tab.texts(css(".notebook"))
+  tab.click("Dismiss")
+  tab.click("Gale")
+  tab.hide()
+  wait(each(0s, 10m))
+  expect tab.is_visible("Not saved") and not tab.is_visible("Dismiss")
+  tab.set_storage_full(false)
+  wait(1m)
+  expect not tab.is_visible("Not saved") and open_roof().texts(css(".notebook")) == log
+}
+
+test "saving again without a move undoes nothing that another tab has saved" {
+  set_time_limit(120s)
+  weather = each("breezy", "gale")
+  (first, second) = (open_roof(), open_tab("/?weather={weather}&roof=1"))
+  first.set_storage_full(true)
+  helpers.bolt(first)
+  first.set_storage_full(false)
+  second.press("h")
+
+  // The first tab tries again and fails in between the second's saves.
+  first.set_storage_full(true)
+  wait(each(0s, 1m))
+  first.set_storage_full(false)
+  second.click("Dad is further behind")
+  log = second.texts(css(".notebook"))
+  wait(1m)
+  expect not first.is_visible("Not saved") and first.is_visible("Replay") == (weather == "gale")
+  for tab in [first, second] { tab.reload() }
+  expect second.texts(css(".notebook")) == log and first.is_visible("Replay") == (weather == "gale")
+}
