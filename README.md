@@ -30,7 +30,7 @@ The first shouts are about the turns before you climbed up, when only the wind m
 
 There are 9,999 roofs in each weather. The page opens on today's, and an address such as `?weather=gale&roof=12` names any other. Your first turn, guess or bolt puts the roof in the address, so a reload after midnight keeps it.
 
-Each game is saved in the browser, and a bolted roof stays bolted. If a save fails, the game goes on, and the page shows "Not saved" for as long as anything on any roof is unsaved. It's saved with your next move once there's room. If another tab has saved a game on the same roof meanwhile, that's the one that's kept.
+Each game is saved in the browser, and a bolted roof stays bolted. If a save fails, the game goes on, and the page shows "Not saved" for as long as anything on any roof is unsaved. It tries again with each move, and every ten seconds. If another tab has saved a game on the same roof meanwhile, that's the one that's kept.
 
 ## The rules that it keeps
 
@@ -67,7 +67,7 @@ All but the last of these are about the code in site/src/rules.
 - **A roof never changes,** since a save or a link names it only by its weather and number. A test has digests of all 29,997 puzzles, which also shows that the generator finishes. It runs as native code, and `stet test --scripts` runs it as JavaScript too.
 - There's usually enough time. On the first 100 roofs in each weather, a simple program that sees only the shouts always finds every delay and transmitter, and on at least 90 it does so in time.
 - Games survive a reload, and saves from the first version still open. Tabs share them, and a tab that has missed another's save doesn't undo it. A damaged game costs no other roof its own.
-- "Not saved" shows just when a reload would lose a turn, a guess or a bolt.
+- "Not saved" shows just when a reload would lose a turn, a guess or a bolt. Once there's room, an open page saves within a minute, and undoes nothing that another tab has saved.
 - No turn removes a shout, whichever saves fail, unless another tab's saved game has won that roof. Two tabs are compared with a plain model.
 - Midnight never changes the roof that's on the screen.
 - The aerial is bolted only at the heading that the question named.

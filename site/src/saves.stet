@@ -8,6 +8,7 @@ import ./rules/progress { Diary, Entry }
 import ./rules/sight { Sight }
 
 const storage_key = "diary"
+const retry_time = 10s
 
 live diary = storage.slot(storage_key, Diary(), from_text: Diary.read)
 
@@ -17,6 +18,16 @@ var caught_up_to = ""
 // A save can fail with nothing to lose, as when the only unsaved guess has been rubbed out again.
 pub live is_unsaved =
   @diary.has_failed and not @diary.value.has_same_games(Diary.read(@caught_up_to) else Diary())
+
+// A browser doesn't say when it has room again, and a bolted game has no next move to save it.
+task keep_trying {
+  run while @diary.has_failed
+
+  loop {
+    await sleep(retry_time)
+    catch_up()
+  }
+}
 
 pub fn look(roof: Roof) -> Sight { sight.look(@diary.value, roof) }
 
