@@ -261,3 +261,15 @@ test "a stale tab saves just what it would have, had it heard of the other tab's
 
   expect saved[0] == saved[1]
 }
+
+test "a saved guess of 5 on a calm roof is no guess, and slides no shout out of sight" {
+  tab = open_tab("/?weather=calm&roof=1")
+  for degrees in [180, 90] { turn_to(tab, degrees) }
+  guess_delay(tab, "Gran", 3)
+  saved = tab.stored(:local, "diary") else panic("the game was saved")
+  tab.store(:local, "diary", saved.replace(`"delay":3`, `"delay":5`))
+  tab.reload()
+  expect tab.texts(css(".gran output")) == ["?"]
+  expect tab.bounding_boxes(css(".gran .shout")).map(box => box.y)
+    == tab.bounding_boxes(css(".move:not(.early)")).map(box => box.y)
+}
