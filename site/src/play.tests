@@ -273,3 +273,23 @@ test "a saved guess of 5 on a calm roof is no guess, and slides no shout out of 
   expect tab.bounding_boxes(css(".gran .shout")).map(box => box.y)
     == tab.bounding_boxes(css(".move:not(.early)")).map(box => box.y)
 }
+
+test "a saved delay is a guess just if the weather allows it, and the rest of its game stays" {
+  set_time_limit(120s)
+  (weather, longest) = each(("calm", 3), ("breezy", 4), ("gale", 5))
+  delay = each("{longest}", "{longest + 1}", "0", "-1", "2.5", "1e30")
+  guesses = `{"gran":{"delay":` + delay + `,"pin":6},"dad":{"delay":1},"pip":{}}`
+  game = `{"turns":[12,6],"notes":` + guesses + `}`
+  tab = open_blank_tab()
+  tab.store(:local, "diary", `{"roofs":{"` + weather + `-1":` + game + `}}`)
+  tab.visit("/?weather={weather}&roof=1")
+
+  is_allowed = delay == "{longest}"
+  expect tab.texts(css(".stepper output")) == [if is_allowed { delay } else { "?" }, "1", "?"]
+  expect tab.count(css(".gran .awaited")) == if is_allowed { longest } else { 0 }
+  expect tab.count(css(".shout")) == 6 and drawn_at(tab, ".gran .mast") == [90]
+  if not is_allowed {
+    guess_delay(tab, "Gran", 1)
+    expect tab.texts(css(".gran output")) == ["1"]
+  }
+}

@@ -31,7 +31,7 @@ task keep_trying {
 
 pub fn look(roof: Roof) -> Sight { sight.look(@diary.value, roof) }
 
-pub fn notes_on(roof: Roof) -> Trio<Note> { @diary.value.progress(roof).notes }
+pub fn notes_on(roof: Roof) -> Trio<Note> { @diary.value.notes(roof) }
 
 pub fn awards_on(roof: Roof) -> List<Award> { awards.earned_on(@diary.value, roof) }
 

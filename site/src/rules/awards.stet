@@ -48,9 +48,9 @@ pub fn earned_on(diary: Diary, roof: Roof) -> List<Award> {
   spec saved = diary.progress(roof)
   claim every award: Award {
     result.has(award)
-      == award.is_earned(saved.resume(generate(roof)), saved.notes, roof.weather.airtime)
+      == award.is_earned(saved.resume(generate(roof)), diary.notes(roof), roof.weather.airtime)
   }
 
   game = look(diary, roof).finished else return []
-  Award.all.filter(award => award.is_earned(game, diary.progress(roof).notes, roof.weather.airtime))
+  Award.all.filter(award => award.is_earned(game, diary.notes(roof), roof.weather.airtime))
 }

@@ -11,7 +11,7 @@ import ./notes { Note, blank_notes }
 pub type Progress {
   turns: List<Heading> = [],
   is_bolted: Bool = false,
-  pub readonly notes: Trio<Note> = blank_notes,
+  notes: Trio<Note> = blank_notes,
 }
 
 pub Progress is Json
@@ -108,6 +108,18 @@ fn key(roof: Roof) -> Text { "{roof.weather.name}-{roof.number}" }
 fn Diary.saved_as(self, name: Str) -> Progress { @roofs.get(name) else Progress {} }
 
 pub fn Diary.progress(self, roof: Roof) -> Progress { @saved_as(key(roof)) }
+
+// Other modules get the player's guesses only here.
+pub fn Diary.notes(self, roof: Roof) -> Trio<Note> {
+  // A delay that the weather doesn't allow is no guess, and all else is as it was saved.
+  claim every who: Relative {
+    saved = @progress(roof).notes.get(who)
+    is_allowed = any turns in 1..=roof.weather.longest_delay { saved.delay == turns }
+    result.get(who) == if is_allowed { saved } else { Note { delay: none, pin: saved.pin } }
+  }
+
+  @progress(roof).notes
+}
 
 // A roof that's missing from one diary matches a blank game in the other.
 pub fn Diary.has_same_games(self, other: Diary) -> Bool {

@@ -58,6 +58,11 @@ pub proof fn tells_the_turns(game: Game, turn: Size) {
   claim seen.drift_size() == drift_size and seen.turn_at(drift_size - 1 + turn) == turn
 }
 
+// However far a guess slides the shouts up the log, the first still has a move to be beside.
+pub proof fn no_guess_hides_a_shout(diary: Diary, roof: Roof, relative: Relative) {
+  claim (diary.notes(roof).get(relative).delay else 0) < look(diary, roof).drift_size()
+}
+
 // This is the page's only way to a roof's neighborhood, as app.stet claims.
 pub fn look(diary: Diary, roof: Roof) -> Sight {
   claim never panics
