@@ -46,6 +46,7 @@ All but the last of these are about the code in site/src/rules.
 - **The stars are fair.** The first is earned just when the aerial is bolted within reach of all three transmitters, and the second when that also took no more turns than the weather allows. The third is earned just when all three delays are right, and the fourth when all three pins are.
 - **What's recorded is what you did.** A turn adds that turn, a note changes that relative's guess, and a bolt bolts the aerial. None of them does anything else, and after a bolt nothing changes.
 - **Each roof has its own game.** It starts with no turn, guess or bolt. Recording on one leaves every other roof and weather alone. Playing a saved game's turns again never panics.
+- **A saved delay that the weather doesn't allow is no guess,** so no guess slides a shout above the log's first move. Reading a save whose delay isn't from 1 to 5 at all, and keeping the rest of that game, is only tested.
 - **Joining two tabs' saves keeps each game whole.** A roof gets the other tab's game just when that tab has changed it, and otherwise keeps its own. That the page joins the right saves after one fails is only tested.
 - **Bolting takes your yes.** The page records a bolt only after you've accepted a question. What the question says is only tested. This proof rests on Stet's experimental model of a page.
 

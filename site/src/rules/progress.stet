@@ -5,7 +5,7 @@ import ./compass { Heading }
 import ./family { Relative, Trio }
 import ./game { Game }
 import ./generator { Roof }
-import ./neighborhood { Neighborhood }
+import ./neighborhood { Delay, Neighborhood }
 import ./notes { Note, blank_notes }
 
 pub type Progress {
@@ -90,6 +90,30 @@ pub fn Diary.new() -> Diary {
   Diary {}
 }
 
+// These take any number as a delay, so that one which no weather allows costs only that guess.
+data LooseNote is Json { delay: F64? = none, pin: Heading? = none }
+
+data LooseProgress is Json {
+  turns: List<Heading> = [],
+  is_bolted: Bool = false,
+  notes: Trio<LooseNote>,
+}
+
+fn LooseNote.checked(self) -> Note {
+  whole = if @delay is some(turns) and turns == turns.floor() { turns.to_int() } else { none }
+  Note { delay: if whole is some(turns) { Delay.of(turns) } else { none }, pin: @pin }
+}
+
+fn Progress.read(saved: Str) -> Progress? {
+  if json.try_decode<Progress>(saved) is some(sound) { return sound }
+  LooseProgress { turns, is_bolted, notes } = try json.try_decode<LooseProgress>(saved)
+  Progress {
+    turns,
+    is_bolted,
+    notes: Trio { gran: notes.gran.checked(), dad: notes.dad.checked(), pip: notes.pip.checked() },
+  }
+}
+
 data UnreadDiary is Json { roofs: Map<Text, json.RawJson> = Map() }
 
 // A damaged save is read a roof at a time, so that its sound games are kept.
@@ -97,7 +121,7 @@ pub fn Diary.read(saved: Str) -> Diary? {
   if json.try_decode<Diary>(saved) is some(whole) { return whole }
   var diary = Diary()
   for name, written in (try json.try_decode<UnreadDiary>(saved)).roofs {
-    diary.roofs[name] = json.try_decode<Progress>(written.text()) else continue
+    diary.roofs[name] = Progress.read(written.text()) else continue
   }
 
   diary
@@ -118,7 +142,12 @@ pub fn Diary.notes(self, roof: Roof) -> Trio<Note> {
     result.get(who) == if is_allowed { saved } else { Note { delay: none, pin: saved.pin } }
   }
 
-  @progress(roof).notes
+  var notes = @progress(roof).notes
+  for who in Relative.all {
+    if (notes.get(who).delay else 0) > roof.weather.longest_delay { notes.get(who).delay = none }
+  }
+
+  notes
 }
 
 // A roof that's missing from one diary matches a blank game in the other.

@@ -30,3 +30,20 @@ test "whatever one roof's save holds, the games on the others are kept" (
   diary = Diary.read(saved) else panic("the sound games can be read")
   expect diary.progress(roof(:calm, 1)) == earlier and diary.progress(roof(:calm, 3)) == later
 }
+
+test "a game outlasts any number that's saved as a delay" (
+  turns: List<Heading>,
+  is_bolted: Bool,
+  delay: Int,
+  pin: Heading,
+) {
+  saved = json.fill(
+    `{"turns": ?, "is_bolted": ?, "notes": {"gran": {}, "dad": {}, "pip": {"delay": ?, "pin": ?}}}`,
+    turns,
+    is_bolted,
+    delay,
+    pin,
+  )
+  notes = Trio { ..blank_notes, pip: Note { delay: Delay.of(delay), pin } }
+  expect Progress.read(saved) == Progress { turns, is_bolted, notes }
+}
