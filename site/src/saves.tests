@@ -207,3 +207,18 @@ test "saving again without a move undoes nothing that another tab has saved" {
   for tab in [first, second] { tab.reload() }
   expect second.texts(css(".notebook")) == log and first.is_visible("Replay") == (weather == "gale")
 }
+
+const damage_message = "A saved game couldn't be read."
+
+test "the page says that a game is damaged, until it has saved without it" {
+  tab = open_blank_tab()
+  tab.store(:local, "diary", `{"roofs":{"calm-3":{"turns":[24]},"breezy-1":{"turns":[21]}}}`)
+  tab.visit("/?weather=breezy&roof=1")
+  expect tab.is_visible(damage_message) and tab.texts(css(".move:not(.early)")) == ["1 315°"]
+  tab.click("Hold it")
+  tab.reload()
+  expect not tab.is_visible(damage_message) and tab.count(css(".move:not(.early)")) == 2
+  tab.store(:local, "diary", `{"roofs":{"bree`)
+  tab.reload()
+  expect tab.is_visible(damage_message) and tab.count(css(".move:not(.early)")) == 0
+}
