@@ -222,3 +222,49 @@ test "the page says that a game is damaged, until it has saved without it" {
   tab.reload()
   expect tab.is_visible(damage_message) and tab.count(css(".move:not(.early)")) == 0
 }
+
+type Occasion = opening | hearing | next_move | saving_again
+
+test "the page tells of damage once, however it finds it, and never of a sound save" {
+  set_time_limit(120s)
+  (saved, messages) = each(
+    (`{"roofs":{"calm-3":{"turns":[24]}}}`, 1),
+    (`{"roofs":{"bree`, 1),
+    ("", 1),
+    (`{"roofs":{"calm-3":{"turns":[23]}}}`, 0),
+    (`{"roofs":{"calm-3":{"notes":{"gran":{"delay":9},"dad":{},"pip":{}}}}}`, 0),
+  )
+  occasion: Occasion = each(:opening, :hearing, :next_move, :saving_again)
+
+  tab = open_roof()
+  tab.set_storage_full(occasion == :saving_again)
+  tab.press("h")
+  tab.set_storage_full(false)
+  tab.store(:local, "diary", saved, is_heard: occasion == :hearing)
+  tab.set_storage_full(true)
+  match occasion {
+    :opening => tab.reload()
+    :hearing => {}
+    :next_move => tab.press("h")
+    :saving_again => {
+      tab.set_storage_full(false)
+      wait(1m)
+    }
+  }
+
+  expect tab.count(css(".toast"), showing: damage_message) == messages
+  tab.press("h")
+  wait(1m)
+  expect tab.count(css(".toast"), showing: damage_message) == messages
+}
+
+test "an empty storage isn't damaged, and the same damage is news again after a sound save" {
+  tab = open_roof()
+  for _ in 0..2 {
+    expect not tab.is_visible(damage_message)
+    tab.store(:local, "diary", "null")
+    expect tab.is_visible(damage_message)
+    tab.click("Dismiss")
+    tab.press("h")
+  }
+}
