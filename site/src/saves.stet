@@ -1,5 +1,6 @@
 // The diary that the browser keeps, which all of its tabs share.
 import storage
+import widgets/toasts
 import ./rules/awards { Award }
 import ./rules/family { Trio }
 import ./rules/generator { Roof }
@@ -11,13 +12,18 @@ const storage_key = "diary"
 const retry_time = 10s
 
 live diary = storage.slot(storage_key, Diary(), from_text: Diary.read)
+live other_tabs = storage.watch(storage_key, on.outside_change: check_for_damage())
 
 // The text that the browser held when this tab last caught up.
-var caught_up_to = ""
+var caught_up_to: Text? = none
+
+// The latest save that this tab has checked or written, so that it tells of any damage only once.
+var checked: Text? = none
 
 // A save can fail with nothing to lose, as when the only unsaved guess has been rubbed out again.
-pub live is_unsaved =
-  @diary.has_failed and not @diary.value.has_same_games(Diary.read(@caught_up_to) else Diary())
+pub live is_unsaved = @diary.has_failed and not @diary.value.has_same_games(games_in(@caught_up_to))
+
+task check_on_opening { check_for_damage() }
 
 // A browser doesn't say when it has room again, and a bolted game has no next move to save it.
 task keep_trying {
@@ -38,21 +44,35 @@ pub fn awards_on(roof: Roof) -> List<Award> { awards.earned_on(@diary.value, roo
 pub fn record(roof: Roof, entry: Entry) {
   catch_up()
   @diary.change(it => it.record(roof, entry))
+  @checked = stored()
 }
 
 // An entry that builds on the game so far needs the latest save, which this tab may not have heard
 // of yet.
 pub fn catch_up() {
+  check_for_damage()
   if @diary.has_failed { save_again() } else { @diary.read_again() }
   @caught_up_to = stored()
 }
 
-fn stored() -> Text { Storage.get(:local, storage_key) else "" }
+fn stored() -> Text? { Storage.get(:local, storage_key) }
+
+fn games_in(saved: Text?) -> Diary { Diary.read(saved else "") else Diary() }
+
+fn check_for_damage() {
+  saved = stored()
+  if saved != @checked and saved is some(text) and progress.is_damaged(text) {
+    toasts.show("A saved game couldn't be read.", kind: :warning, duration: 0s)
+  }
+
+  @checked = saved
+}
 
 // After a failed save, a slot neither takes in another tab's saves nor writes over them. It would
 // never save again, unless the two were joined.
 fn save_again() {
   var joined = copy @diary.value
-  joined.take_changes(Diary.read(@caught_up_to) else Diary(), Diary.read(stored()) else Diary())
+  joined.take_changes(games_in(@caught_up_to), games_in(stored()))
   @diary.set(joined)
+  @checked = stored()
 }

@@ -127,6 +127,12 @@ pub fn Diary.read(saved: Str) -> Diary? {
   diary
 }
 
+// Says whether `Diary.read` has to leave out any of a save's games.
+pub fn is_damaged(saved: Str) -> Bool {
+  unread = json.try_decode<UnreadDiary>(saved) else return true
+  unread.roofs.any((_, written) => Progress.read(written.text()) is none)
+}
+
 fn key(roof: Roof) -> Text { "{roof.weather.name}-{roof.number}" }
 
 fn Diary.saved_as(self, name: Str) -> Progress { @roofs.get(name) else Progress {} }

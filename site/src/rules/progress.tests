@@ -17,6 +17,7 @@ test "a diary reads back as it was saved" (entries: List<(Roof, Entry)>) {
   for (played, entry) in entries { diary.record(played, entry) }
 
   expect Diary.read(json.encode(diary)) == diary
+  expect not is_damaged(json.encode(diary))
 }
 
 test "whatever one roof's save holds, the games on the others are kept" (
@@ -29,6 +30,7 @@ test "whatever one roof's save holds, the games on the others are kept" (
   saved = json.fill(`{"roofs": {"calm-1": ?, "calm-2": ?, "calm-3": ?}}`, earlier, damaged, later)
   diary = Diary.read(saved) else panic("the sound games can be read")
   expect diary.progress(roof(:calm, 1)) == earlier and diary.progress(roof(:calm, 3)) == later
+  expect is_damaged(saved) == not diary.roofs.has("calm-2")
 }
 
 test "a game outlasts any number that's saved as a delay" (
