@@ -113,6 +113,18 @@ test "the aerial isn't bolted if it moved while the question was open" {
   expect first.is_visible("Bolt it at 315°")
 }
 
+const already_bolted = "The aerial was already bolted in another tab."
+
+test "a yes says so if another tab has turned and bolted while the question was open" {
+  (first, second) = (open_roof(), open_roof())
+  first.click("Bolt it at 300°")
+  turn_to(second, 210)
+  helpers.bolt(second)
+  first.click("Bolt it")
+  expect first.is_visible("Bolted at 210° after 1 turn.")
+  expect not first.screen().contains("wasn't bolted") and first.is_visible(already_bolted)
+}
+
 test "going back while the question is open doesn't bolt another roof" {
   tab = open_roof()
   tab.click("Gale")
