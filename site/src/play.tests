@@ -125,6 +125,22 @@ test "a yes says so if another tab has turned and bolted while the question was 
   expect not first.screen().contains("wasn't bolted") and first.is_visible(already_bolted)
 }
 
+test "whatever another tab did while the question was open, a yes gets a true answer" {
+  set_time_limit(120s)
+  (game, message, is_bolted) = each(
+    (`{"turns":[20]}`, "", true),
+    (`{"turns":[14]}`, "The aerial has moved, so it wasn't bolted.", false),
+    (`{"is_bolted":true}`, already_bolted, true),
+    (`{"turns":[14],"is_bolted":true}`, already_bolted, true),
+  )
+  tab = open_roof()
+  tab.click("Bolt it at 300°")
+  tab.store(:local, "diary", `{"roofs":{"breezy-1":` + game + `}}`, is_heard: each(true, false))
+  tab.click("Bolt it")
+  expect tab.is_visible("Replay") == is_bolted
+  expect tab.count(css(".toast"), showing: message) == if message == "" { 0 } else { 1 }
+}
+
 test "going back while the question is open doesn't bolt another roof" {
   tab = open_roof()
   tab.click("Gale")
