@@ -71,7 +71,7 @@ All but the last of these are about the code in site/src/rules.
 - "Not saved" shows just when a reload would lose a turn, a guess or a bolt. Once there's room, an open page saves within a minute, and undoes nothing that another tab has saved.
 - No turn removes a shout, whichever saves fail, unless another tab's saved game has won that roof. Two tabs are compared with a plain model.
 - Midnight never changes the roof that's on the screen.
-- The aerial is bolted only at the heading that the question named.
+- The aerial is bolted only at the heading that the question named. If another tab has moved or bolted it meanwhile, the page says which.
 - Only a finished game is ever rewound, so until then the dial shows the aerial where it is.
 - The page keeps the secret. Two pairs of roofs with the same shouts and different answers are played side by side, and read the same until they're bolted.
 - Buttons can be read, a notice's too. `stet test --scripts` measures their contrast in pictures of the page, which needs Python 3.

@@ -57,12 +57,15 @@ fn take_turn(heading: Heading) {
   cancel_aim()
 }
 
-// Returns false if another tab has turned the aerial away from that heading.
-pub fn bolt_at(heading: Heading) -> Bool {
+// Another tab may have bolted the aerial first, or turned it away from the heading.
+pub type Bolting = done | already_bolted | moved
+
+pub fn bolt_at(heading: Heading) -> Bolting {
   saves.catch_up()
-  if @current.heading() != heading { return false }
+  if @current.is_bolted() { return :already_bolted }
+  if @current.heading() != heading { return :moved }
   record(:bolt)
-  true
+  :done
 }
 
 // Stepping down from one turn rubs the guess out.

@@ -20,7 +20,11 @@ pub action ask_to_bolt() {
     return
   }
 
-  if not play.bolt_at(heading) { toasts.show("The aerial has moved, so it wasn't bolted.") }
+  match play.bolt_at(heading) {
+    :done => {}
+    :already_bolted => toasts.show("The aerial was already bolted in another tab.")
+    :moved => toasts.show("The aerial has moved, so it wasn't bolted.")
+  }
 }
 
 pub view Controls() {
