@@ -11,3 +11,14 @@ test "a double click on Hold it spends one turn, and so does each separate press
   for key in ["h", "h", "enter", "enter", "space"] { tab.press(key) }
   expect tab.count(css(".move:not(.early)")) == 8
 }
+
+test "on every button under the dial, a double click records just what a click does" {
+  set_time_limit(120s)
+  tabs = ["once", "twice"].map(browser => open_tab("/?weather=breezy&roof=1", browser: browser))
+  for tab in tabs { tab.press("right") }
+  row = each(".aiming > button", ".controls > button")
+  button = css("{row}:nth-of-type({each(1..=tabs[0].count(css(row)))})")
+  tabs[0].click(button)
+  tabs[1].double_click(button)
+  expect tabs[1].stored(:local, "diary") == tabs[0].stored(:local, "diary")
+}
