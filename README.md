@@ -11,7 +11,7 @@ It's a web page of HTML and SVG, written in Stet. Stet's pages are experimental,
 
 ## How to play
 
-1. Drag the aerial to aim it, and press **Turn**. Or press **Hold it**, which puts a "Same" in everyone's shouts, sooner or later.
+1. Drag the aerial to aim it, and press **Turn**. Or press **Hold it**, which puts a "Same" in everyone's shouts, sooner or later. A double click on either spends one turn.
 2. Guess a delay with **+** and **−** in the log. That relative's shouts slide up beside your moves, and their ring lights up wherever their transmitter could be.
 3. Press a ring to pin a transmitter. With three pins, the dial turns gold where everyone would have a picture.
 4. Turn there, and **Bolt it**.

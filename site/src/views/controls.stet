@@ -40,7 +40,9 @@ pub view Controls() {
         <Icon name={icons.rotate_cw}/>
       </button>
     </div>
-    <button on.click={play.hold()}><Icon name={icons.hand}/>"Hold it"</button>
+    <button on.click={if event.click_count <= 1 { play.hold() }}>
+      <Icon name={icons.hand}/>"Hold it"
+    </button>
     <button on.click={ask_to_bolt()}>
       <Icon name={icons.wrench}/>
       "Bolt it at {compass.label(play.current.heading())}"
