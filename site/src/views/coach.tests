@@ -1,4 +1,4 @@
-import test_tabs { BrowserTab, css }
+import test_tabs { BrowserTab, css, open_tab }
 import ../helpers { guess_delay, open_roof, pin, turn_to }
 
 with test_tabs
@@ -38,4 +38,27 @@ test "the countdown runs to the shows, and then past them" {
   tab = open_roof()
   for _ in 0..turns { tab.click("Hold it") }
   expect tab.texts(css(".coach h2")) == [expected]
+}
+
+const wait_for_hold = "It may not have come yet."
+const wait_for_move = "They'll say “Same” until your first move reaches them."
+
+test "a breezy roof's advice stops waiting for the hold four turns after it" {
+  tab = open_roof()
+  tab.double_click("Hold it")
+  for _ in 0..3 { tab.press("h") }
+  expect says(tab, wait_for_hold)
+  tab.press("h")
+  expect tab.texts(css(".coach p"))
+    == ["Use + in the log to slide each column up, until a “Same” is beside your hold."]
+}
+
+test "a calm roof's advice stops waiting for the first move three turns after it" {
+  tab = open_tab("/?weather=calm&roof=1")
+  tab.click("Hold it")
+  for degrees in [180, 90, 270] { turn_to(tab, degrees) }
+  expect says(tab, wait_for_move)
+  turn_to(tab, 210)
+  expect tab.texts(css(".coach p"))
+    == ["Keep turning, and use + in the log to slide each column up into line."]
 }
