@@ -62,3 +62,26 @@ test "a calm roof's advice stops waiting for the first move three turns after it
   expect tab.texts(css(".coach p"))
     == ["Keep turning, and use + in the log to slide each column up into line."]
 }
+
+test "the advice waits just the weather's longest delay, whatever the real delays are" {
+  set_time_limit(120s)
+
+  // Nobody on the first two roofs is more than two turns behind, which the advice mustn't let slip.
+  (query, longest, sentence) = each(
+    ("weather=calm&roof=4", 3, wait_for_move),
+    ("weather=breezy&roof=9999", 4, wait_for_hold),
+    ("weather=gale&roof=1", 5, wait_for_hold),
+  )
+  (first, is_repeated) = (each(1, 7), each(true, false))
+
+  tab = open_tab("/?{query}")
+  for turn in 1..=first + longest + 1 {
+    is_awaited_kind = turn == first or (turn > first and is_repeated)
+    is_hold = is_awaited_kind == (sentence == wait_for_hold)
+    tab.press("right")
+    tab.press(if is_hold { "h" } else { "t" })
+
+    has_begun = turn >= first or sentence == wait_for_move
+    expect says(tab, sentence) == (has_begun and turn < first + longest)
+  }
+}
