@@ -74,6 +74,7 @@ All but the last of these are about the code in site/src/rules.
 - The aerial is bolted only at the heading that the question named. If another tab has moved or bolted it meanwhile, the page says which.
 - Only a finished game is ever rewound, so until then the dial shows the aerial where it is.
 - The page keeps the secret. Two pairs of roofs with the same shouts and different answers are played side by side, and read the same until they're bolted.
+- The advice stops telling you to wait for your first hold or move once the weather's longest delay has passed, whatever the real delays are.
 - Buttons can be read, a notice's too. `stet test --scripts` measures their contrast in pictures of the page, which needs Python 3.
 - The page draws what the rules say, and its controls do what they say. Page tests read back the log, the dial, the verdict and the screens, and compare them with a game worked out by hand.
 

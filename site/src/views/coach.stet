@@ -56,24 +56,34 @@ fn contradiction(relative: Relative) -> Text? {
 
 fn delay_advice() -> Text {
   if play.roof.weather == :calm {
-    return "They'll say “Same” until your first move reaches them. Keep turning, and use + in the "
-      + "log to slide each column up into line."
+    tip = "Keep turning, and use + in the log to slide each column up into line."
+    if first_turn(:move) is some(turn) and has_reached_everyone(turn) { return tip }
+    return "They'll say “Same” until your first move reaches them. {tip}"
   }
 
-  if has_held() {
-    return "Use + in the log to slide each column up, until a “Same” is beside your hold. It may not have come yet."
+  if first_turn(:hold) is some(turn) {
+    tip = "Use + in the log to slide each column up, until a “Same” is beside your hold."
+    if has_reached_everyone(turn) { return tip }
+    return "{tip} It may not have come yet."
   }
 
   "Those shouts are about earlier moves. Hold it once, and see how late each of them says “Same”."
 }
 
-fn has_held() -> Bool {
+type TurnKind = hold | move
+
+fn first_turn(kind: TurnKind) -> Int? {
   path = play.current.path
   for step in play.current.drift_size()..path.size {
-    if path[step] == path[step - 1] { return true }
+    is_hold = path[step] == path[step - 1]
+    if is_hold == (kind == :hold) { return play.current.turn_at(step) }
   }
 
-  false
+  none
+}
+
+fn has_reached_everyone(turn: Int) -> Bool {
+  play.current.log.size >= turn + play.roof.weather.longest_delay
 }
 
 fn is_ready_to_pin(relative: Relative) -> Bool {
