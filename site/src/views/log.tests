@@ -1,4 +1,5 @@
 import test_tabs { BrowserTab, css, open_tab, wait }
+import ../helpers { guess_delay }
 
 with test_tabs
 
@@ -26,4 +27,35 @@ test "a long log shows its newest shouts beside the dial, and scrolls back to it
   wait(1s)
   expect shows_row(tab, ".shout:first-child")
   expect tab.texts(css(".shout:first-child")) == ["1 Worse", "1 Better", "1 Same"]
+}
+
+test "every turn leaves its row, its shouts, + and − and the dial in view, and no control moved" {
+  set_time_limit(120s)
+  (weather, longest, has_messages) = each(("calm", 3, false), ("gale", 5, true))
+  tab = open_tab("/?weather={weather}&roof=1")
+  tab.set_reduced_motion(true)
+  if has_messages {
+    tab.store(:local, "diary", "damaged")
+    tab.set_storage_full(true)
+  }
+
+  guess_delay(tab, "Gran", longest)
+  controls = tab.bounding_box(css(".controls"))
+  for turn in 1..=26 {
+    if turn % 4 == 0 { tab.scroll_by(css(".heads"), 0.0, -2000.0) }
+    tab.press("right")
+    tab.press(if turn % 3 == 0 { "h" } else { "t" })
+    expect shows_row(tab, ".move:nth-child({longest + turn}), .shout:nth-child({turn})")
+    expect is_in_view(tab, ".stepper button, .dial")
+    expect tab.bounding_box(css(".controls")) == controls
+  }
+}
+
+test "on a narrow screen, a turn doesn't scroll the page away from the dial" {
+  set_time_limit(120s)
+  tab = open_tab("/?weather=gale&roof=1")
+  tab.resize(each(390, 1120), 800)
+  dial = tab.bounding_box(css(".dial"))
+  for _ in 0..12 { tab.press("h") }
+  expect tab.bounding_box(css(".dial")) == dial
 }
