@@ -26,7 +26,7 @@ There's a star each for three pictures, for getting them before the shows start,
 | Breezy | 1 to 4 | 2 | 14 |
 | Gale | 1 to 5 | 1 | 13 |
 
-The first shouts are about the turns before you climbed up, when only the wind moved the aerial. Those moves are in the log too. Whatever a relative hadn't got round to when you bolt it is marked "unsaid".
+The first shouts are about the turns before you climbed up, when only the wind moved the aerial. Those moves are in the log too. Whatever a relative hadn't got round to when you bolt it is marked "unsaid". In a wide window, the log scrolls to its newest row after each turn.
 
 There are 9,999 roofs in each weather. The page opens on today's, and an address such as `?weather=gale&roof=12` names any other. Your first turn, guess or bolt puts the roof in the address, so a reload after midnight keeps it.
 
@@ -75,6 +75,7 @@ All but the last of these are about the code in site/src/rules.
 - Only a finished game is ever rewound, so until then the dial shows the aerial where it is.
 - The page keeps the secret. Two pairs of roofs with the same shouts and different answers are played side by side, and read the same until they're bolted.
 - The advice stops telling you to wait for your first hold or move once the weather's longest delay has passed, whatever the real delays are.
+- At 1280 by 800, each turn leaves the newest row, the log's + and − and the dial in view, and earlier rows can be scrolled back to.
 - Buttons can be read, a notice's too. `stet test --scripts` measures their contrast in pictures of the page, which needs Python 3.
 - The page draws what the rules say, and its controls do what they say. Page tests read back the log, the dial, the verdict and the screens, and compare them with a game worked out by hand.
 

@@ -21,6 +21,11 @@
 html, body { background: var(--night); color: var(--chalk) }
 dialog, .toast { background: var(--panel) }
 
+/* On the right, a toast would cover the log's newest rows. */
+@media (width > 70rem) {
+  .toasts { --toasts-inset: auto auto 1rem 1.25rem }
+}
+
 /* Stet's notices have colors of their own. */
 :where(button:not(.primary, .ghost, .plain, #notices *)) { background: var(--panel); border-color: var(--line) }
 :where(button:not(.primary, .plain, #notices *):enabled:hover) { background: var(--line) }

@@ -10,7 +10,22 @@ import ./guesses { Guesses }
 live early_rows = play.current.drift_size() - 1
 
 pub view Notebook() {
-  <section class="notebook light" aria-label="Log" style.--early-rows={@early_rows}>
+  task follow_newest_turn {
+    run while not play.current.is_bolted()
+    restart on play.current.path
+
+    await next_draw()
+
+    // In a narrower window, log.css doesn't let the log scroll, so this would move the whole page.
+    if Window.matches_media("(width > 70rem)") { Window.scroll_into_view("newest-move") }
+  }
+
+  <section
+    class="notebook light"
+    class.open={not play.current.is_bolted()}
+    aria-label="Log"
+    style.--early-rows={@early_rows}
+  >
     <div class="heads">
       <div class="legend"><h2>"Log"</h2><span>"Turns behind"</span><span>"Transmitter"</span></div>
       for relative in Relative.all { <Guesses relative={relative}/> }
@@ -33,6 +48,7 @@ view Moves() {
       turn = play.current.turn_at(step)
       is_on_screen = play.current.is_bolted() and step == replay.step
       <li
+        id={if step == @path.size - 1 { "newest-move" }}
         class="move"
         class.early={turn < 1}
         class.late={turn > play.roof.weather.airtime}

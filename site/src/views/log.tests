@@ -27,6 +27,13 @@ test "a long log shows its newest shouts beside the dial, and scrolls back to it
   wait(1s)
   expect shows_row(tab, ".shout:first-child")
   expect tab.texts(css(".shout:first-child")) == ["1 Worse", "1 Better", "1 Same"]
+
+  // Lining up the early rows takes guesses, so those leave the log where it is.
+  guess_delay(tab, "Dad", 5)
+  wait(1s)
+  expect shows_row(tab, ".shout:first-child")
+  tab.reload()
+  expect shows_row(tab, ".shout:nth-child(30)")
 }
 
 test "every turn leaves its row, its shouts, + and − and the dial in view, and no control moved" {
