@@ -30,7 +30,7 @@ The first shouts are about the turns before you climbed up, when only the wind m
 
 There are 9,999 roofs in each weather. The page opens on today's, and an address such as `?weather=gale&roof=12` names any other. Your first turn, guess or bolt puts the roof in the address, so a reload after midnight keeps it.
 
-Each game is saved in the browser, and a bolted roof stays bolted. If a save fails, the game goes on, and the page shows "Not saved" for as long as anything on any roof is unsaved. It tries again with each move, and every ten seconds. If another tab has saved a game on the same roof meanwhile, that's the one that's kept.
+Each game is saved in the browser, and a bolted roof stays bolted. If a save fails, the game goes on, and the page shows "Not saved" for as long as anything on any roof is unsaved. It tries again with each move, and every ten seconds. Reloading or closing the page before then loses what's unsaved. If another tab has saved a game on the same roof meanwhile, that's the one that's kept.
 
 ## The rules that it keeps
 
@@ -46,7 +46,7 @@ All but the last of these are about the code in site/src/rules.
 - **The stars are fair.** The first is earned just when the aerial is bolted within reach of all three transmitters, and the second when that also took no more turns than the weather allows. The third is earned just when all three delays are right, and the fourth when all three pins are.
 - **What's recorded is what you did.** A turn adds that turn, a note changes that relative's guess, and a bolt bolts the aerial. None of them does anything else, and after a bolt nothing changes.
 - **Each roof has its own game.** It starts with no turn, guess or bolt. Recording on one leaves every other roof and weather alone. Playing a saved game's turns again never panics.
-- **A saved delay that the weather doesn't allow is no guess,** so no guess slides a shout above the log's first move. Reading a save whose delay isn't from 1 to 5 at all, and keeping the rest of that game, is only tested.
+- **A saved delay that the weather doesn't allow is no guess,** so no guess is more than the number of the wind's moves in the log. Reading a save whose delay isn't from 1 to 5 at all, and keeping the rest of that game, is only tested.
 - **Joining two tabs' saves keeps each game whole.** A roof gets the other tab's game just when that tab has changed it, and otherwise keeps its own. That the page joins the right saves after one fails is only tested.
 - **Bolting takes your yes.** The page records a bolt only after you've accepted a question. What the question says is only tested. This proof rests on Stet's experimental model of a page.
 
@@ -54,7 +54,7 @@ All but the last of these are about the code in site/src/rules.
 
 - No proof says what a view draws, or that a control records the right entry on the right roof. The compiler does check the claims in app.stet: the page reaches the generator only through `sight.look`, which it reaches only through saves.stet. It saves only through `play.record` and `saves.save_again`, and only `ask_to_bolt` calls `play.bolt_at`.
 - saves.stet itself is only tested. No claim stops it from saving the wrong diary, or from looking at one of its own making.
-- The reaches are shown on purpose, as the pins' arcs. With the number of winning headings, they hint at how far apart the transmitters are. The generator also never starts near a winning heading, puts two transmitters on one bearing, or gives all three relatives one delay.
+- The reaches are shown on purpose, as the pins' arcs and the gold. With the number of winning headings, they hint at how far apart the transmitters are. The generator also never starts near a winning heading, puts two transmitters on one bearing, or gives all three relatives one delay.
 - The secret is kept from the screen, and not from someone who runs the page's code or bolts the same roof in another browser.
 - The browser's storage has no lock, so if two tabs save within a few milliseconds, one entry can be lost.
 
