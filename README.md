@@ -16,7 +16,7 @@ It's a web page of HTML and SVG, written in Stet. Stet's pages are experimental,
 3. Press a ring to pin a transmitter. With three pins, the dial turns gold where everyone would have a picture.
 4. Turn there, and **Bolt it**.
 
-The keys are ← and → to aim, T to turn, H to hold and B to bolt.
+The keys are ← and → to aim, T to turn, H to hold, N to ask the neighbor and B to bolt.
 
 There's a star each for three pictures, for getting them before the shows start, for the three delays and for the three exact pins. Being sure in time isn't promised on every roof. You can play on after the shows have started.
 
@@ -28,9 +28,25 @@ There's a star each for three pictures, for getting them before the shows start,
 
 The first shouts are about the turns before you climbed up, when only the wind moved the aerial. Those moves are in the log too. Whatever a relative hadn't got round to when you bolt it is marked "unsaid". In a wide window, the log scrolls to its newest row after each turn.
 
-There are 9,999 roofs in each weather. The page opens on today's, and an address such as `?weather=gale&roof=12` names any other. Your first turn, guess or bolt puts the roof in the address, so a reload after midnight keeps it.
+There are 9,999 roofs in each weather. The page opens on today's, and an address such as `?weather=gale&roof=12` names any other. Your first turn, guess, hint or bolt puts the roof in the address, so a reload after midnight keeps it.
 
-Each game is saved in the browser, and a bolted roof stays bolted. If a save fails, the game goes on, and the page shows "Not saved" for as long as anything on any roof is unsaved. It tries again with each move, and every ten seconds. Reloading or closing the page before then loses what's unsaved. If another tab has saved a game on the same roof meanwhile, that's the one that's kept.
+Each game is saved in the browser, and a bolted roof stays bolted. If a save fails, the game goes on, and the page shows "Not saved" for as long as anything on any roof is unsaved. It tries again with each move, and every ten seconds. Reloading or closing the page before then loses what's unsaved. If another tab has saved a game on the same roof meanwhile, that's the one that's kept, and the page says so until that's dismissed.
+
+### The neighbor
+
+He knows only the moves, the shouts, the reaches and the weather's longest delay, and ignores your guesses. A *fit* for a relative is a delay and a bearing that would have given all of their shouts so far. A heading is *safe* if it's within reach of every fit's bearing, for all three relatives.
+
+Until the bolt, **Ask the neighbor** gives a hint, and spends no turn. For each relative, it lists the delays that fit, and gives the bearing if only one fits, or else how many do. Then he advises:
+
+1. "Bolt it here.", if the aerial's heading is safe.
+2. Otherwise the nearest safe heading, if there is one: "195° is safe."
+3. Otherwise the most telling heading: "Try 180°.", or "Hold it." for the aerial's own. That's the one that leaves the fewest pairs of a relative's fits shouting alike from now on, if you went there and held for good.
+
+Ties go to the nearest heading, and then clockwise. Asking sets the aim to his heading. The hint stays until the next turn or the bolt. A reload keeps the hint but not the aim, which asking again puts back.
+
+Asking counts one hint in that roof's saved game, and asking again before the next turn is free. Hints cost no star, but the verdict and the copied result say how many you had, if any.
+
+The verdict also gives the first turn after which any heading was safe. It says "That was lucky!" of three pictures at a heading that wasn't safe when it was bolted. In the replay, the rings light by the true delays, and only the shouts heard up to the turn on show.
 
 ## The rules that it keeps
 
@@ -61,7 +77,7 @@ All but the last of these are about the code in site/src/rules.
 ### Checked as it runs
 
 - The generator checks the winning headings and the start of each neighborhood that it draws, and draws again until one passes.
-- A save is checked as it's read. If one roof's game is damaged, that roof starts afresh. If the save can't be split into roofs, they all do. The damaged text stays in the browser's storage under another key, and the page says that a saved game couldn't be read, until that's dismissed.
+- A save is checked as it's read. If one roof's game is damaged, that roof starts afresh. If the save can't be split into roofs, they all do. The damaged text stays in the browser's storage under another key, and the page says that a saved game couldn't be read, until that's dismissed. A misspelled name in a save may go unnoticed: a field or a roof whose name is wrong is read as if it had never been saved.
 
 ### Only tested
 
