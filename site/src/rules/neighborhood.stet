@@ -3,7 +3,9 @@ import ./compass { Heading, notches }
 import ./family { Relative, Trio }
 import ./reception { Transmitter }
 
-pub type Delay = Int where 1 <= it <= 5
+pub const max_delay = 5
+
+pub type Delay = Int where 1 <= it <= max_delay
 
 pub data Viewer { transmitter: Transmitter, delay: Delay }
 
