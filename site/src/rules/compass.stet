@@ -31,10 +31,16 @@ pub fn swing(from: Heading, to: Heading) -> Int {
   if clockwise > half_circle { clockwise - notches } else { clockwise }
 }
 
+// Of two that are equally near, this gives the one that's clockwise.
+pub fn nearest(headings: [Heading], from: Heading) -> Heading? {
+  headings.min_by(to => (gap(from, to), swing(from, to) < 0))
+}
+
 pub fn degrees(notch_count: Int) -> Int { notch_count * degrees_per_notch }
 
 pub fn label(notch_count: Int) -> Text { "{degrees(notch_count)}°" }
 
 expect gap(23, 1) == 2 and gap(0, 12) == 12 and gap(7, 7) == 0
 expect swing(23, 1) == 2 and swing(1, 23) == -2
+expect nearest([21, 1, 5], 23) == 1 and nearest([1, 22], 23) == 22 and nearest([], 23) is none
 expect label(6) == "90°"

@@ -13,7 +13,12 @@ pub fn expected_shout(bearing: Heading, from: Heading, to: Heading) -> Shout {
   if closer_by > 0 { :better } else if closer_by < 0 { :worse } else { :same }
 }
 
-pub fn explains_every_shout(seen: Sight, relative: Relative, delay: Delay, bearing: Heading) -> Bool {
+pub fn explains_every_shout(
+  seen: Sight,
+  relative: Relative,
+  delay: Delay,
+  bearing: Heading,
+) -> Bool {
   claim result == would_be_heard(seen, relative, delay, bearing)
 
   first_step = seen.path.size - seen.log.size - delay
