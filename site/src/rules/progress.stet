@@ -8,23 +8,36 @@ import ./generator { Roof }
 import ./neighborhood { Delay, Neighborhood }
 import ./notes { Note, blank_notes }
 
+// `hints` has the number of turns that had been taken when each hint was given.
 pub type Progress {
   turns: List<Heading> = [],
   is_bolted: Bool = false,
   notes: Trio<Note> = blank_notes,
+  hints: List<Int> = [],
 }
+  // No hint is waiting to appear, unasked, after a later turn.
+  claim every turn in @hints { 0 <= turn <= @turns.size }
 
 pub Progress is Json
 
 // Once the aerial is bolted, nothing more is written down.
-pub type Entry = turn(Heading) | note(Relative, Note) | bolt
+pub type Entry = turn(Heading) | note(Relative, Note) | hint | bolt
+
+pub fn Progress.hint_count(self) -> Int { @hints.size }
+
+// Says whether there's a hint on show.
+pub fn Progress.has_hint(self) -> Bool {
+  claim if result { @hint_count() >= 1 and not @is_bolted }
+
+  not @is_bolted and @hints.has(@turns.size)
+}
 
 pub fn Progress.record(edit self, entry: Entry) {
   claim if old @is_bolted { identical(self, old self) }
   claim @turns[..old @turns.size] == old @turns
   claim if entry is :turn(heading) and not old @is_bolted { @turns == old @turns + [heading] }
 
-  // A note or a bolt adds no turn.
+  // A note, a hint or a bolt adds no turn.
   claim if entry is not :turn(_) { @turns == old @turns }
 
   // A bolt is recorded, and nothing else bolts the aerial.
@@ -39,10 +52,22 @@ pub fn Progress.record(edit self, entry: Entry) {
     }
   }
 
+  // Asking counts one hint, unless there's one on show already, and nothing else changes the count.
+  spec is_new_hint = entry is :hint and not old @is_bolted and not (old self).has_hint()
+  claim @hint_count() == (old self).hint_count() + if is_new_hint { 1 } else { 0 }
+
+  // A hint stays until the next turn or the bolt.
+  claim @has_hint() == match entry {
+    :hint => not @is_bolted
+    :note(_, _) => (old self).has_hint()
+    :turn(_) | :bolt => false
+  }
+
   if @is_bolted { return }
   match entry {
     :turn(heading) => @turns.push(heading)
     :note(relative, note) => @notes.get(relative) = note
+    :hint => if not @has_hint() { @hints.push(@turns.size) }
     :bolt => @is_bolted = true
   }
 }
@@ -79,10 +104,11 @@ pub type Diary { roofs: Map<Text, Progress> = Map() }
 pub Diary is Json { is_saved = true }
 
 pub fn Diary.new() -> Diary {
-  // A roof that hasn't been played has no turn, bolt or guess.
+  // A roof that hasn't been played has no turn, hint, bolt or guess.
   claim every roof: Roof {
-    Progress { turns, is_bolted, notes } = result.progress(roof)
+    Progress { turns, is_bolted, notes, hints } = result.progress(roof)
     turns.is_empty()
+      and hints.is_empty()
       and not is_bolted
       and every who: Relative { notes.get(who) == Note { delay: none, pin: none } }
   }
@@ -97,6 +123,7 @@ data LooseProgress is Json {
   turns: List<Heading> = [],
   is_bolted: Bool = false,
   notes: Trio<LooseNote>,
+  hints: List<Int> = [],
 }
 
 fn LooseNote.checked(self) -> Note {
@@ -106,11 +133,13 @@ fn LooseNote.checked(self) -> Note {
 
 fn Progress.read(saved: Str) -> Progress? {
   if json.try_decode<Progress>(saved) is some(sound) { return sound }
-  LooseProgress { turns, is_bolted, notes } = try json.try_decode<LooseProgress>(saved)
+  LooseProgress { turns, is_bolted, notes, hints } = try json.try_decode<LooseProgress>(saved)
+  if not hints.all(turn => 0 <= turn <= turns.size) { return none }
   Progress {
     turns,
     is_bolted,
     notes: Trio { gran: notes.gran.checked(), dad: notes.dad.checked(), pip: notes.pip.checked() },
+    hints,
   }
 }
 

@@ -49,3 +49,39 @@ test "a game outlasts any number that's saved as a delay" (
   notes = Trio { ..blank_notes, pip: Note { delay: Delay.of(delay), pin } }
   expect Progress.read(saved) == Progress { turns, is_bolted, notes }
 }
+
+test "a hint is counted once a turn, and never after the bolt" {
+  var game = Progress {}
+  entries: List<Entry> = [
+    :hint,
+    :note(:dad, Note {}),
+    :hint,
+    :turn(3),
+    :hint,
+    :turn(3),
+    :bolt,
+    :hint,
+  ]
+  var states = List<(Int, Bool)>()
+  for entry in entries {
+    game.record(entry)
+    states.push((game.hint_count(), game.has_hint()))
+  }
+
+  expect states
+    == [(1, true), (1, true), (1, true), (1, false), (2, true), (2, false), (2, false), (2, false)]
+}
+
+test "an older save has no hints" {
+  expect Progress.read(`{"turns":[12,12],"is_bolted":true}`)?.hint_count() == 0
+}
+
+test "hints outlast a bad delay, but one on a turn that wasn't taken is damage" {
+  (hint, count) = each((2, some(2)), (3, none), (-1, none))
+  saved = json.fill(
+    `{"turns": [4, 4], "hints": [0, ?], "notes": {"gran": {"delay": ?}, "dad": {}, "pip": {}}}`,
+    hint,
+    each(1, 9),
+  )
+  expect Progress.read(saved)?.hint_count() == count
+}
