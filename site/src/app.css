@@ -11,7 +11,7 @@ main.bolted { grid-template-columns: minmax(0, 6fr) minmax(0, 5fr) 22rem; gap: 1
 
 /* These stay in sight beside a log that has grown longer than the window. */
 .downstairs, .rooftop { position: sticky; top: 0.5rem }
-.rooftop { --around-dial: 18rem; display: grid; gap: 0.75rem }
+.rooftop { --around-dial: 22rem; display: grid; gap: 0.75rem }
 .bolted .rooftop { --around-dial: 20rem }
 
 @media (max-width: 70rem) {

@@ -9,6 +9,7 @@ import ./saves
 import ./views/coach { Coach }
 import ./views/controls { Controls }
 import ./views/dial { Dial }
+import ./views/hint { NeighborsHint }
 import ./views/house { House }
 import ./views/log { Notebook }
 import ./views/masthead { Masthead }
@@ -20,7 +21,7 @@ import ./views/verdict { Verdict }
 // No view or handler can get at a roof's answers, except through a Sight. Nor can one peek at them
 // with a bolted diary of its own making, since only the saved one is looked at.
 claim never uses generator.generate except [sight.look]
-claim never uses sight.look except [saves.look, saves.awards_on]
+claim never uses sight.look except [saves.look, saves.awards_on, saves.hint_on]
 claim never uses progress.Diary.record except [play.record]
 
 // Bolting is final, so it takes the player's yes, and goes through the action that asks for that.
@@ -39,7 +40,7 @@ view Page() {
         <div class="rooftop"><Verdict game={game}/><Dial/><ReplayControls/><NextSteps/></div>
       } else {
         <div class="downstairs"><House/></div>
-        <div class="rooftop"><Coach/><Dial/><Controls/></div>
+        <div class="rooftop"><Coach/><Dial/><Controls/><NeighborsHint/></div>
       }
       <Notebook/>
     </main>

@@ -55,3 +55,25 @@ pub fn bolt(tab: BrowserTab) {
   tab.click("Bolt it at {aim(tab)}°")
   tab.click("Bolt it")
 }
+
+// Reads the hint on show, which has a line for each relative and then the advice.
+pub fn hint(tab: BrowserTab) -> List<Text> { tab.texts(css(".hint li, .hint p")) }
+
+pub fn ask(tab: BrowserTab) -> List<Text> {
+  tab.click("Ask the neighbor")
+  hint(tab)
+}
+
+// Asks this many times, does as he says each time, and gives the hints.
+pub fn follow(tab: BrowserTab, times: Int) -> List<List<Text>> {
+  List.filled_by(times, _ => {
+    lines = ask(tab)
+    match lines[3] {
+      "Bolt it here." => bolt(tab)
+      "Hold it." => tab.click("Hold it")
+      else => tab.click("Turn to {aim(tab)}°")
+    }
+
+    lines
+  })
+}

@@ -17,6 +17,7 @@ pub live roof = address.roof
 pub live current = saves.look(@roof)
 pub live notes = saves.notes_on(@roof)
 pub live earned = saves.awards_on(@roof)
+pub live hint = saves.hint_on(@roof)
 
 pub live aim: Heading = @lined_up else @current.heading()
 pub live is_aiming = not @current.is_bolted() and @aim != @current.heading()
@@ -55,6 +56,11 @@ pub fn hold() {
 fn take_turn(heading: Heading) {
   record(:turn(heading))
   cancel_aim()
+}
+
+pub fn ask_neighbor() {
+  record(:hint)
+  if @hint is some(given) { aim_at(given.heading) }
 }
 
 // Another tab may have bolted the aerial first, or turned it away from the heading.

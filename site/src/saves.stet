@@ -4,6 +4,7 @@ import widgets/toasts
 import ./rules/awards { Award }
 import ./rules/family { Trio }
 import ./rules/generator { Roof }
+import ./rules/neighbor { Hint }
 import ./rules/notes { Note }
 import ./rules/progress { Diary, Entry }
 import ./rules/sight { Sight }
@@ -40,6 +41,8 @@ pub fn look(roof: Roof) -> Sight { sight.look(@diary.value, roof) }
 pub fn notes_on(roof: Roof) -> Trio<Note> { @diary.value.notes(roof) }
 
 pub fn awards_on(roof: Roof) -> List<Award> { awards.earned_on(@diary.value, roof) }
+
+pub fn hint_on(roof: Roof) -> Hint? { neighbor.hint_on(@diary.value, roof) }
 
 pub fn record(roof: Roof, entry: Entry) {
   catch_up()

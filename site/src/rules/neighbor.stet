@@ -3,9 +3,11 @@ import ./compass { Heading, all_headings, gap, nearest }
 import ./deduction { expected_shout }
 import ./family { Relative, Trio }
 import ./fits { Fit, fits_for, safe_headings }
+import ./generator { Roof }
 import ./neighborhood { Delay, max_delay }
+import ./progress { Diary }
 import ./reception { Shout }
-import ./sight { Sight }
+import ./sight { Sight, look }
 
 pub type Advice = bolt_here | turn_to_safety | try_turning | hold
 
@@ -15,6 +17,17 @@ pub data Finding { delays: List<Delay>, bearings: List<Heading> }
 pub data Hint { findings: Trio<Finding>, advice: Advice, heading: Heading }
 
 const all_delays: List<Delay> = List.filled_by(max_delay, i => i + 1)
+
+// This is the only way to a hint, so there's none that the roof's game hasn't counted.
+pub fn hint_on(diary: Diary, roof: Roof) -> Hint? {
+  spec saved = diary.progress(roof)
+  claim (result is not none) == saved.has_hint()
+  claim if result is some(given) {
+    identical(given, hint(look(diary, roof))) and saved.hint_count() >= 1 and not look(diary, roof).is_bolted()
+  }
+
+  if diary.progress(roof).has_hint() { hint(look(diary, roof)) } else { none }
+}
 
 fn hint(seen: Sight) -> Hint {
   (advice, heading) = advise(seen)

@@ -43,6 +43,7 @@ pub view Controls() {
     <button on.click={if event.click_count <= 1 { play.hold() }}>
       <Icon name={icons.hand}/>"Hold it"
     </button>
+    <button on.click={play.ask_neighbor()}><Icon name={icons.ear}/>"Ask the neighbor"</button>
     <button on.click={ask_to_bolt()}>
       <Icon name={icons.wrench}/>
       "Bolt it at {compass.label(play.current.heading())}"

@@ -1,0 +1,18 @@
+/* Its room is kept while there's no hint, so asking moves nothing. */
+.fence { display: grid; width: min(100%, 28rem); min-height: 3.5rem; margin-inline: auto }
+
+.hint {
+  display: grid;
+  grid-template-columns: 1fr auto;
+  column-gap: 0.4rem;
+  align-items: center;
+  padding: 0.2rem 0.6rem;
+  border-radius: var(--radius);
+  background: var(--panel);
+}
+
+ul { grid-row: span 2; margin: 0; padding: 0; list-style: none; font-size: 0.8rem; line-height: 1.25 }
+li { margin: 0 }
+b { color: var(--relative) }
+small { justify-self: end; color: var(--haze); font-size: 0.75rem }
+p { margin: 0; color: var(--gold); font: italic 700 1.1rem/1.2 var(--font-heading); text-align: end }
