@@ -1,4 +1,4 @@
-// The relatives' heads, each drawn about the origin.
+// The relatives' heads and the neighbor's, each drawn about the origin.
 import ../rules/family { Relative }
 import ../rules/reception { Shout }
 
@@ -39,4 +39,13 @@ pub view Face(relative: Relative, shout: Shout?) {
   <circle class="feature" cx="13" cy="-2" r="1.4"/>
   <path class="line" d={eyebrows(shout)}/>
   <path class="feature" d={mouth(shout)}/>
+}
+
+pub view NeighborsFace() {
+  <circle class="skin" r="21"/>
+  <circle class="skin" cx="21" cy="2" r="6"/>
+  <path class="tweed" d="M -31 -8 q 4 -6 11 -7 q 8 -16 30 -10 q 14 5 12 17 Z"/>
+  <circle class="feature" cx="-12" cy="-1" r="1.4"/>
+  <circle class="feature" cx="4" cy="-1" r="1.4"/>
+  <path class="silver" d="M -18 14 q 3 -12 14 -8 q 11 -4 14 8 q -9 1 -14 -3 q -5 4 -14 3 Z"/>
 }

@@ -47,6 +47,13 @@ view Rules() {
       "the right delays and pins too."
     </li>
   </ol>
+  <p>
+    <b>"Stuck? Ask the neighbor. "</b>
+    "He listens over the fence, so he knows no more than you do, and he ignores your guesses. He "
+    "says which delays and bearings fit the shouts, and where to turn next. If he calls a heading "
+    "safe, it's sure to give three pictures. Asking costs no turn and no star, but your result "
+    "counts the hints. Asking again before the next turn is free."
+  </p>
   <ul>
     for weather in Weather.all {
       <li>

@@ -14,5 +14,5 @@
 ul { grid-row: span 2; margin: 0; padding: 0; list-style: none; font-size: 0.8rem; line-height: 1.25 }
 li { margin: 0 }
 b { color: var(--relative) }
-small { justify-self: end; color: var(--haze); font-size: 0.75rem }
-p { margin: 0; color: var(--gold); font: italic 700 1.1rem/1.2 var(--font-heading); text-align: end }
+svg { justify-self: center; height: 1.6rem }
+p { margin: 0; color: var(--gold); font: italic 700 1.1rem/1.2 var(--font-heading) }

@@ -4,6 +4,7 @@ import ../rules/compass { Heading }
 import ../rules/family { Relative }
 import ../rules/neighbor { Hint }
 import ../rules/neighborhood { Delay }
+import ./faces { NeighborsFace }
 
 pub view NeighborsHint() {
   <div class="fence" role="status">
@@ -18,7 +19,9 @@ pub view NeighborsHint() {
             </li>
           }
         </ul>
-        <small>"Neighbor"</small>
+        <svg viewBox="-32 -28 60 50" role="img" aria-label="The neighbor says">
+          <NeighborsFace/>
+        </svg>
         <p>{advice(hint)}</p>
       </div>
     }

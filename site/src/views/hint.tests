@@ -93,3 +93,13 @@ test "a hint on today's roof puts that roof in the address" {
   tab.press("n")
   expect tab.address() == "/?weather=calm&roof=60" and hint(tab)[3] == "Try {aim(tab)}°."
 }
+
+test "he's in the scene, and How to play explains him" {
+  tab = open_roof()
+  expect tab.count(css(".scene .neighbor")) == 1
+  tab.click("How to play")
+  expect tab.has_text(css("dialog"), "Ask the neighbor. He listens over the fence")
+  tab.press("n")
+  tab.click("Back to the roof")
+  expect hint(tab).is_empty()
+}

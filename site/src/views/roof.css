@@ -10,12 +10,15 @@
 .mast { stroke: #c6c9da; stroke-width: 4 }
 .cat, .eye { fill: #101226 }
 
-.legs, .arms, .wind { fill: none; stroke-linecap: round; stroke-linejoin: round }
+.legs, .arms, .sleeve, .wind { fill: none; stroke-linecap: round; stroke-linejoin: round }
 .legs { stroke: #1a1f3d; stroke-width: 11 }
 .arms { stroke: #3f9a78; stroke-width: 8 }
 .coat { fill: #33836a }
 .skin { fill: #e9b48f }
 .wool { fill: #ff6f59 }
+.cardigan { fill: #5f86c9 }
+.sleeve { stroke: #5f86c9; stroke-width: 7 }
+.picket { fill: #96613d }
 
 .breezy { --gust: 5s }
 .gale { --gust: 1.6s }

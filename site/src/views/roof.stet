@@ -1,6 +1,8 @@
-// The top of the house, with the player on it. Night falls as the turns go by.
+// The top of the house, with the player on it and the neighbor behind. Night falls as the turns go
+// by.
 import ../play
 import ./aerial { Aerial }
+import ./faces { NeighborsFace }
 import ./polar
 
 const stars = [(22, 30), (58, 74), (96, 18), (131, 52), (168, 14), (300, 16), (338, 58), (318, 104)]
@@ -19,6 +21,7 @@ pub view RoofScene() {
       class="skyline"
       d="M 0 220 V 178 l 18 -14 l 18 14 v -30 l 7 -22 l 7 22 v 40 H 296 v -14 l 20 -15 l 9 7 v -9 h 7 v 14 l 8 6 l 20 -12 V 220 Z"
     />
+    <Neighbor/>
     <rect class="brick" x="214" y="124" width="34" height="50"/>
     <rect class="coping" x="210" y="119" width="42" height="8" rx="2"/>
     <path class="slates" d="M 6 220 L 72 160 H 288 L 354 220 Z"/>
@@ -51,6 +54,16 @@ view Sky(darkness: F64) {
     class="wind"
     d="M -20 96 q 90 -16 190 0 t 210 -8 M -60 134 q 110 -12 220 0 t 220 -6 M -110 34 q 120 -12 240 0 t 250 0"
   />
+}
+
+view Neighbor() {
+  <g class="neighbor">
+    <rect class="cardigan" x="308" y="154" width="36" height="34" rx="13"/>
+    <path class="sleeve" d="M 340 163 l 11 -3 l -4 -13"/>
+    <g transform="translate(326 142) scale(0.68)"><NeighborsFace/></g>
+    <circle class="skin" cx="346" cy="143" r="4.5"/>
+    for x in 284..360 by 11 { <path class="picket" d="M {x} 220 V 174 l 5 -6 l 5 6 V 220 Z"/> }
+  </g>
 }
 
 view Player() {
