@@ -6,10 +6,9 @@ import ./rules/generator
 import ./rules/progress
 import ./rules/sight
 import ./saves
-import ./views/coach { Coach }
+import ./views/coach { Coach, DisplacedAdvice }
 import ./views/controls { Controls }
 import ./views/dial { Dial }
-import ./views/hint { NeighborsHint }
 import ./views/house { House }
 import ./views/log { Notebook }
 import ./views/masthead { Masthead }
@@ -40,7 +39,7 @@ view Page() {
         <div class="rooftop"><Verdict game={game}/><Dial/><ReplayControls/><NextSteps/></div>
       } else {
         <div class="downstairs"><House/></div>
-        <div class="rooftop"><Coach/><Dial/><Controls/><NeighborsHint/></div>
+        <div class="rooftop"><Coach/><Dial/><Controls/><DisplacedAdvice/></div>
       }
       <Notebook/>
     </main>

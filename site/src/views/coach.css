@@ -1,5 +1,7 @@
-.coach { max-width: 29rem; margin-inline: auto; text-align: center }
+.coach { width: min(100%, 29rem); margin-inline: auto; text-align: center }
 h2 { margin: 0 0 0.2rem; font: italic 700 1.3rem var(--font-heading) }
 
-/* There's room for the longest advice, so the dial doesn't jump under the pointer. */
-p { min-height: 3lh; margin: 0; color: var(--haze); font-size: 0.95rem; line-height: 1.35; text-wrap: balance }
+/* There's room for the longest advice or hint, so the dial doesn't jump under the pointer. */
+.words { min-height: 3lh; font-size: 0.95rem; line-height: 1.35 }
+p { margin: 0; color: var(--haze); text-wrap: balance }
+.displaced { font-size: 0.85rem; line-height: 1.25; text-align: center }

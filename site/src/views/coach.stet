@@ -2,12 +2,20 @@
 // can be as wrong as they are.
 import ../play
 import ../rules/family { Relative }
+import ./hint { NeighborsHint }
 
 pub view Coach() {
   <div class="coach">
     <h2>{countdown(play.roof.weather.airtime - play.current.log.size)}</h2>
-    <p role="status">{advice()}</p>
+    <div class="words" role="status">
+      if play.hint is some(given) { <NeighborsHint hint={given}/> } else { <p>{advice()}</p> }
+    </div>
   </div>
+}
+
+// A hint takes the advice's place, but only the advice warns of a guess that doesn't fit.
+pub view DisplacedAdvice() {
+  if play.hint is not none { <p class="displaced" role="status">{advice()}</p> }
 }
 
 fn countdown(turns_left: Int) -> Text {

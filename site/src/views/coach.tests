@@ -85,3 +85,14 @@ test "the advice waits just the weather's longest delay, whatever the real delay
     expect says(tab, sentence) == (has_begun and turn < first + longest)
   }
 }
+
+test "the advice goes on under the buttons while a hint has its place" {
+  tab = open_roof()
+  helpers.play_five_turns(tab)
+  tab.press("n")
+  guess_delay(tab, "Dad", 1)
+  warning = "No transmitter could explain Dad's shouts"
+  expect tab.has_text(css(".displaced"), warning)
+  tab.press("h")
+  expect says(tab, warning) and tab.count(css(".displaced")) == 0
+}

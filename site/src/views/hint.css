@@ -1,6 +1,3 @@
-/* Its room is kept while there's no hint, so asking moves nothing. */
-.fence { display: grid; width: min(100%, 28rem); min-height: 3.5rem; margin-inline: auto }
-
 .hint {
   display: grid;
   grid-template-columns: 1fr auto;
@@ -9,6 +6,7 @@
   padding: 0.2rem 0.6rem;
   border-radius: var(--radius);
   background: var(--panel);
+  text-align: start;
 }
 
 ul { grid-row: span 2; margin: 0; padding: 0; list-style: none; font-size: 0.8rem; line-height: 1.25 }

@@ -1,30 +1,23 @@
 // What the neighbor says over the fence.
-import ../play
 import ../rules/compass { Heading }
 import ../rules/family { Relative }
 import ../rules/neighbor { Hint }
 import ../rules/neighborhood { Delay }
 import ./faces { NeighborsFace }
 
-pub view NeighborsHint() {
-  <div class="fence" role="status">
-    if play.hint is some(hint) {
-      <div class="hint">
-        <ul>
-          for relative in Relative.all {
-            finding = hint.findings.get(relative)
-            <li class={relative.name}>
-              <b>"{relative.title}: "</b>
-              "{either(finding.delays)} behind, {whereabouts(finding.bearings)}"
-            </li>
-          }
-        </ul>
-        <svg viewBox="-32 -28 60 50" role="img" aria-label="The neighbor says">
-          <NeighborsFace/>
-        </svg>
-        <p>{advice(hint)}</p>
-      </div>
-    }
+pub view NeighborsHint(hint: Hint) {
+  <div class="hint">
+    <ul>
+      for relative in Relative.all {
+        finding = hint.findings.get(relative)
+        <li class={relative.name}>
+          <b>"{relative.title}: "</b>
+          "{either(finding.delays)} behind, {whereabouts(finding.bearings)}"
+        </li>
+      }
+    </ul>
+    <svg viewBox="-32 -28 60 50" role="img" aria-label="The neighbor says"><NeighborsFace/></svg>
+    <p>{advice(hint)}</p>
   </div>
 }
 

@@ -66,3 +66,23 @@ test "on a narrow screen, a turn doesn't scroll the page away from the dial" {
   for _ in 0..12 { tab.press("h") }
   expect tab.bounding_box(css(".dial")) == dial
 }
+
+test "a hint is in view with the newest row, + and − and the dial, and moves no control" {
+  set_time_limit(120s)
+  tab = open_tab("/?weather=gale&roof=6")
+  tab.set_reduced_motion(true)
+  tab.store(:local, "diary", "damaged")
+  tab.set_storage_full(true)
+  controls = tab.bounding_box(css(".controls"))
+  for turn in 0..=24 {
+    if turn % 12 == 0 {
+      tab.press("n")
+      expect tab.count(css(".hint")) == 1
+      expect is_in_view(tab, ".hint, .stepper button, .dial, .controls")
+      expect shows_row(tab, ".move:nth-child({5 + turn}), .shout:nth-child({turn})")
+      expect tab.bounding_box(css(".controls")) == controls
+    }
+
+    tab.press("h")
+  }
+}
