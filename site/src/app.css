@@ -12,7 +12,7 @@ main.bolted { grid-template-columns: minmax(0, 6fr) minmax(0, 5fr) 22rem; gap: 1
 /* These stay in sight beside a log that has grown longer than the window. */
 .downstairs, .rooftop { position: sticky; top: 0.5rem }
 .rooftop { --around-dial: 22rem; display: grid; gap: 0.75rem }
-.bolted .rooftop { --around-dial: 20rem }
+.bolted .rooftop { --around-dial: 23rem }
 
 @media (max-width: 70rem) {
   main, main.bolted { grid-template: auto 1fr / minmax(0, 1fr) 23rem; gap: 0.75rem 1.25rem }

@@ -77,3 +77,5 @@ pub fn follow(tab: BrowserTab, times: Int) -> List<List<Text>> {
     lines
   })
 }
+
+pub fn hindsight(tab: BrowserTab) -> Text { tab.texts(css(".hindsight")).join("") }

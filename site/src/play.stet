@@ -18,6 +18,7 @@ pub live current = saves.look(@roof)
 pub live notes = saves.notes_on(@roof)
 pub live earned = saves.awards_on(@roof)
 pub live hint = saves.hint_on(@roof)
+pub live hint_count = saves.hint_count_on(@roof)
 
 pub live aim: Heading = @lined_up else @current.heading()
 pub live is_aiming = not @current.is_bolted() and @aim != @current.heading()

@@ -44,6 +44,8 @@ pub fn awards_on(roof: Roof) -> List<Award> { awards.earned_on(@diary.value, roo
 
 pub fn hint_on(roof: Roof) -> Hint? { neighbor.hint_on(@diary.value, roof) }
 
+pub fn hint_count_on(roof: Roof) -> Int { @diary.value.progress(roof).hint_count() }
+
 pub fn record(roof: Roof, entry: Entry) {
   catch_up()
   @diary.change(it => it.record(roof, entry))

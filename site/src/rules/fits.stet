@@ -50,3 +50,29 @@ pub proof fn safe_heading_wins(game: Game, heading: Heading) {
   require is_safe(Sight(game), heading)
   claim suits_everyone(game.neighborhood.viewers, heading)
 }
+
+// Gives the first turn after which any heading was safe.
+pub fn first_safe_turn(seen: Sight) -> Int? {
+  if safe_headings(seen).is_empty() { return none }
+
+  // A safe heading stays safe, so the turns can be halved.
+  var earliest = 0, latest = seen.log.size
+  while earliest < latest {
+    middle = (earliest + latest) / 2
+    if safe_headings(seen.as_of(middle)).is_empty() {
+      earliest = middle + 1
+    } else {
+      latest = middle
+    }
+  }
+
+  latest
+}
+
+pub fn was_lucky(game: Game) -> Bool {
+  spec is_won = suits_everyone(game.neighborhood.viewers, game.heading())
+  claim result == (is_won and not is_safe(Sight(game), game.heading()))
+
+  suits_everyone(game.neighborhood.viewers, game.heading())
+    and not safe_headings(Sight(game)).has(game.heading())
+}

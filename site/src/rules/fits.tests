@@ -28,3 +28,10 @@ test "a winning heading isn't safe while a fit is out of its reach" {
   game = played(Roof { weather: :calm, number: 1 }, [16, 4, 6, 6, 14])
   expect suits_everyone(game.neighborhood.viewers, 14) and safe_headings(Sight(game)) == [16]
 }
+
+test "the first safe turn is the one found by playing again" (roof: Roof, turns: List<Heading>) {
+  first = List
+    .filled_by(turns.size + 1, turn => safe_headings(Sight(played(roof, turns[..turn]))))
+    .find_where(safe => not safe.is_empty())
+  expect first_safe_turn(Sight(played(roof, turns))) == first
+}

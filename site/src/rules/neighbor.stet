@@ -23,7 +23,9 @@ pub fn hint_on(diary: Diary, roof: Roof) -> Hint? {
   spec saved = diary.progress(roof)
   claim (result is not none) == saved.has_hint()
   claim if result is some(given) {
-    identical(given, hint(look(diary, roof))) and saved.hint_count() >= 1 and not look(diary, roof).is_bolted()
+    identical(given, hint(look(diary, roof)))
+      and saved.hint_count() >= 1
+      and not look(diary, roof).is_bolted()
   }
 
   if diary.progress(roof).has_hint() { hint(look(diary, roof)) } else { none }

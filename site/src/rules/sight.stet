@@ -84,3 +84,17 @@ pub fn Sight.drift_size(self) -> Int { @path.size - @log.size }
 
 // Gives the turn, counting from 1, that led to a step of the path. It's 0 or less for the drift.
 pub fn Sight.turn_at(self, step: Int) -> Int { step + 1 - @drift_size() }
+
+// What the player had seen and heard by the end of an earlier turn.
+pub fn Sight.as_of(self, turn: Int) -> Sight {
+  require 0 <= turn <= @log.size
+  claim result.path == @path[..@drift_size() + turn] and result.log == @log[..turn]
+  claim result.reaches == @reaches
+
+  Sight {
+    path: @path[..@drift_size() + turn],
+    log: @log[..turn],
+    reaches: @reaches,
+    finished: none,
+  }
+}

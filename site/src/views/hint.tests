@@ -1,5 +1,7 @@
 import test_tabs { BrowserTab, css, open_tab }
-import ../helpers { aim, ask, bolt, drawn_at, follow, guess_delay, hint, open_roof, pin, turn_to }
+import ../helpers {
+  aim, ask, bolt, drawn_at, follow, guess_delay, hindsight, hint, open_roof, pin, turn_to,
+}
 
 with test_tabs
 
@@ -15,6 +17,9 @@ test "following him wins breezy roof 1" {
     == ["Gran: 1 behind, 195°", "Dad: 2 behind, 135°", "Pip: 3 or 4 behind, 2 bearings"]
   expect tab.is_visible("Bolted at 195° after 6 turns.") and tab.count(css(".earned")) == 2
   expect hint(tab).is_empty()
+  expect hindsight(tab) == "A safe heading could be known after turn 5. You had 7 hints."
+  tab.click("Copy result")
+  expect (tab.copied() else "").lines()[1] == "★★☆☆ in 6 turns, with 7 hints"
 }
 
 test "on gale roof 6 he says to hold it three times" {
@@ -35,6 +40,7 @@ test "N aims but doesn't turn, and the hint stays in every tab until the next tu
   turn_to(first, 90)
   expect hint(first).is_empty() and hint(second).is_empty()
   bolt(first)
+  expect hindsight(first) == "No heading was safe yet. You had 1 hint."
   before = (first.screen(), first.stored(:local, "diary"))
   first.press("n")
   expect (first.screen(), first.stored(:local, "diary")) == before

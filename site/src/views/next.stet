@@ -27,9 +27,15 @@ action copy_result() {
   skip if running
 
   stars = Award.all.map(award => if play.earned.has(award) { "★" } else { "☆" }).join("")
+  hints = if play.hint_count > 0 {
+    ", with {play.hint_count.with_noun("hint", "hints")}"
+  } else {
+    ""
+  }
+
   result = """
     Better, Worse, Hold It: roof {play.roof.number}, {play.roof.weather.name}
-    {stars} in {play.current.log.size.with_noun("turn", "turns")}
+    {stars} in {play.current.log.size.with_noun("turn", "turns")}{hints}
     {window.location.origin}{window.location.pathname}{address.link(play.roof)}
     """
 

@@ -62,7 +62,9 @@ view Neighbor() {
     <path class="sleeve" d="M 340 163 l 11 -3 l -4 -13"/>
     <g transform="translate(326 142) scale(0.68)"><NeighborsFace/></g>
     <circle class="skin" cx="346" cy="143" r="4.5"/>
-    for x in 284..360 by 11 { <path class="picket" d="M {x} 220 V 174 l 5 -6 l 5 6 V 220 Z"/> }
+    for x in 284..360 by 11 {
+      <path class="picket" d="M {x} 220 V 174 l 5 -6 l 5 6 V 220 Z"/>
+    }
   </g>
 }
 

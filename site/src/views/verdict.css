@@ -1,6 +1,7 @@
 .verdict { display: grid; gap: 0.4rem; justify-items: center; text-align: center }
 h2 { margin: 0; outline: none; font: italic 700 1.6rem/1.15 var(--font-heading) }
 p { margin: 0; color: var(--haze) }
+.hindsight span { display: inline-block }
 
 ul {
   display: grid;

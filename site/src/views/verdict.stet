@@ -4,13 +4,27 @@ import ../play
 import ../rules/awards { Award }
 import ../rules/compass
 import ../rules/family { Relative }
+import ../rules/fits
 import ../rules/game { Game }
 import ../rules/neighborhood { sweet_spot }
 
 pub view Verdict(game: Game) {
   <section class="verdict">
     <h2 tabindex="-1" autofocus>{headline(game)}</h2>
-    <p>{summary(game)}</p>
+    <p class="summary">{summary(game)}</p>
+    <p class="hindsight">
+      <span>
+        if fits.first_safe_turn(play.current) is some(turn) {
+          "A safe heading could be known after turn {turn}."
+        } else {
+          "No heading was safe yet."
+        }
+      </span>
+      if fits.was_lucky(game) { " " <span>"That was lucky!"</span> }
+      if play.hint_count > 0 {
+        " " <span>"You had {play.hint_count.with_noun("hint", "hints")}."</span>
+      }
+    </p>
     <ul>
       for award in Award.all {
         is_earned = play.earned.has(award)

@@ -1,9 +1,11 @@
-import test_tabs { BrowserTab, css }
-import ../helpers { bolt, drawn_at, guess_delay, open_roof, pin, play_five_turns, turn_to }
+import test_tabs { BrowserTab, css, open_tab }
+import ../helpers {
+  bolt, drawn_at, guess_delay, hindsight, open_roof, pin, play_five_turns, turn_to,
+}
 
 with test_tabs
 
-fn verdict(tab: BrowserTab) -> Text { tab.texts(css(".verdict h2, .verdict p")).join(" ") }
+fn verdict(tab: BrowserTab) -> Text { tab.texts(css(".verdict h2, .summary")).join(" ") }
 
 fn stars(tab: BrowserTab) -> List<Text> { tab.texts(css(".earned")) }
 
@@ -94,4 +96,46 @@ test "a roof keeps its stars in the masthead while another weather is played" {
   tab.click("Gale")
   expect tab.texts(css("nav a")) == ["Calm", "Breezy 2★", "Gale"]
   expect tab.count(css(".answer, .ring .mast, .sweet, .lit, .picture")) == 0
+}
+
+const safe_after_five = "A safe heading could be known after turn 5."
+
+test "an older game is told when a heading was safe, and has no hints" {
+  tab = open_roof()
+  tab.store(:local, "diary", `{"roofs":{"breezy-1":{"turns":[12,12,6,18,14],"is_bolted":true}}}`)
+  tab.reload()
+  expect hindsight(tab) == safe_after_five
+}
+
+test "a win is lucky when only another heading was safe" {
+  tab = open_tab("/?weather=calm&roof=1")
+  for degrees in [240, 60, 90] { turn_to(tab, degrees) }
+  tab.click("Hold it")
+  turn_to(tab, 210)
+  bolt(tab)
+  expect stars(tab).has("Three pictures") and hindsight(tab) == "{safe_after_five} That was lucky!"
+}
+
+test "before any heading is safe, a win is lucky and a miss isn't" {
+  (degrees, luck) = each((210, " That was lucky!"), (225, ""))
+  tab = open_roof()
+  turn_to(tab, degrees)
+  bolt(tab)
+  expect hindsight(tab) == "No heading was safe yet.{luck}"
+}
+
+test "tabs share a roof's count of hints, and another roof has its own" {
+  (first, second) = (open_roof(), open_roof())
+  for tab in [first, second, first] { tab.press("n") }
+  first.press("h")
+  for tab in [second, first] { tab.press("n") }
+  second.press("escape")
+  bolt(second)
+  for tab in [first, second] {
+    expect hindsight(tab) == "No heading was safe yet. You had 2 hints."
+  }
+
+  first.click("Gale")
+  bolt(first)
+  expect hindsight(first) == "No heading was safe yet."
 }
