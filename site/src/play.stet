@@ -8,6 +8,7 @@ import ./rules/generator { Roof, last_roof_number }
 import ./rules/neighborhood { Delay }
 import ./rules/notes { Note, pinned_sweet_spot, true_notes }
 import ./rules/progress { Entry }
+import ./rules/sight { Sight }
 import ./saves
 
 // Lining up a move costs nothing. The aerial only goes there when the player takes the turn.
@@ -100,6 +101,6 @@ pub fn visit_random_roof() {
 }
 
 // This is none until the player has guessed the relative's delay.
-pub fn possible_bearings(relative: Relative) -> List<Heading>? {
-  deduction.possible_bearings(@current, relative, try @shown_notes.get(relative).delay)
+pub fn possible_bearings(seen: Sight, relative: Relative) -> List<Heading>? {
+  deduction.possible_bearings(seen, relative, try @shown_notes.get(relative).delay)
 }

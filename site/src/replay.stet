@@ -9,6 +9,7 @@ var rewound_to: Int? = none
 pub live last_step = play.current.path.size - 1
 pub live step = min(@rewound_to else @last_step, @last_step)
 pub live path_so_far: List<Heading> = play.current.path[..=@step]
+pub live seen_so_far = play.current.as_of(max(play.current.turn_at(@step), 0))
 
 // The dial draws the aerial at this step, so only a finished game may be rewound.
 tested claim play.current.is_bolted() or @step == @last_step

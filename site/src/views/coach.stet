@@ -53,7 +53,7 @@ fn advice() -> Text {
 }
 
 fn contradiction(relative: Relative) -> Text? {
-  possible = try play.possible_bearings(relative)
+  possible = try play.possible_bearings(play.current, relative)
   if possible.is_empty() {
     return "No transmitter could explain {relative.title}'s shouts at that delay. Try another."
   }
@@ -95,5 +95,5 @@ fn has_reached_everyone(turn: Int) -> Bool {
 }
 
 fn is_ready_to_pin(relative: Relative) -> Bool {
-  play.notes.get(relative).pin is none and play.possible_bearings(relative)?.size == 1
+  play.notes.get(relative).pin is none and play.possible_bearings(play.current, relative)?.size == 1
 }

@@ -49,7 +49,7 @@ view DelayStepper(relative: Relative) {
 
 // This says in words what the relative's ring shows, and lets a keyboard place the pin.
 view PinPicker(relative: Relative) {
-  live possible = play.possible_bearings(relative) else []
+  live possible = play.possible_bearings(play.current, relative) else []
 
   <select
     aria-label="{relative.title}'s transmitter"

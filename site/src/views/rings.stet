@@ -1,5 +1,6 @@
 // A ring round the dial for each relative, lit wherever their transmitter could be.
 import ../play
+import ../replay
 import ../rules/compass { Heading }
 import ../rules/family { Relative }
 import ./polar
@@ -11,7 +12,7 @@ table radius(relative: Relative) -> F64 {
 }
 
 pub view Ring(relative: Relative) {
-  live possible = play.possible_bearings(relative)
+  live possible = play.possible_bearings(replay.seen_so_far, relative)
   live pin = play.shown_notes.get(relative).pin
 
   <g class="ring {relative.name}" class.open={not play.current.is_bolted()}>

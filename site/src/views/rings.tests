@@ -78,3 +78,19 @@ test "the log's list of bearings marks the ones that fit" {
   tab.type("Dad's transmitter", "135° fits")
   expect drawn_at(tab, ".dad .mast") == [135]
 }
+
+test "the replay's rings go by the true delays, and only the shouts heard by then" {
+  set_time_limit(120s)
+  tab = open_roof()
+  tab.store(:local, "diary", `{"roofs":{"breezy-1":{"turns":[12,12,6,18,14],"is_bolted":true}}}`)
+  expect drawn_at(tab, ".gran .lit") == [195, 210, 225]
+  tab.type("Moment", "6")
+  expect tab.is_visible("Turn 2, 180°")
+  expect drawn_at(tab, ".gran .lit") == [135, 150, 165, 180, 195, 210, 225]
+  expect drawn_at(tab, ".dad .lit") == [135]
+  expect drawn_at(tab, ".pip .lit") == [225, 240, 255, 270, 285, 300, 315, 330, 345]
+  for step in 0..=4 {
+    tab.type("Moment", "{step}")
+    expect tab.count(css(".lit")) == 72
+  }
+}
