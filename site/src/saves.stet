@@ -67,7 +67,7 @@ fn games_in(saved: Text?) -> Diary { Diary.read(saved else "") else Diary() }
 fn check_for_damage() {
   saved = stored()
   if saved != @checked and saved is some(text) and progress.is_damaged(text) {
-    toasts.show("A saved game couldn't be read.", kind: :warning, duration: 0s)
+    warn("A saved game couldn't be read.")
   }
 
   @checked = saved
@@ -76,8 +76,16 @@ fn check_for_damage() {
 // After a failed save, a slot neither takes in another tab's saves nor writes over them. It would
 // never save again, unless the two were joined.
 fn save_again() {
+  (earlier, later) = (games_in(@caught_up_to), games_in(stored()))
+  for name in @diary.value.unsaved_losses(earlier, later) {
+    warn("Another tab's game replaced your unsaved one on {progress.key_in_words(name)}.")
+  }
+
   var joined = copy @diary.value
-  joined.take_changes(games_in(@caught_up_to), games_in(stored()))
+  joined.take_changes(earlier, later)
   @diary.set(joined)
   @checked = stored()
 }
+
+// A warning stays until it's dismissed, since the player may be looking at another tab.
+fn warn(message: Str) { toasts.show(message, kind: :warning, duration: 0s) }

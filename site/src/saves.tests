@@ -136,8 +136,9 @@ test "“Not saved” shows just when a reload would lose something" {
   for is_full in [true, each(true, false)] {
     if tab.is_visible("Replay") { break }
     tab.set_storage_full(is_full)
-    match each("turn", "delay", "pin", "bolt") {
+    match each("turn", "delay", "pin", "hint", "bolt") {
       "turn" => tab.press("h")
+      "hint" => for key in ["n", "escape"] { tab.press(key) }
 
       // A second guess of the same kind rubs out the first.
       "delay" if tab.is_enabled("Dad is less far behind") => tab.click("Dad is less far behind")
@@ -148,9 +149,11 @@ test "“Not saved” shows just when a reload would lose something" {
   }
 
   (is_warned, log) = (tab.is_visible("Not saved"), tab.texts(css(".notebook")))
-  pins = helpers.drawn_at(tab, ".mast")
+  (pins, hint) = (helpers.drawn_at(tab, ".mast"), helpers.hint(tab))
   tab.reload()
-  is_kept = tab.texts(css(".notebook")) == log and helpers.drawn_at(tab, ".mast") == pins
+  is_kept = tab.texts(css(".notebook")) == log
+    and helpers.drawn_at(tab, ".mast") == pins
+    and helpers.hint(tab) == hint
   expect is_warned == not is_kept
 }
 
@@ -206,6 +209,45 @@ test "saving again without a move undoes nothing that another tab has saved" {
   expect not first.is_visible("Not saved") and first.is_visible("Replay") == (weather == "gale")
   for tab in [first, second] { tab.reload() }
   expect second.texts(css(".notebook")) == log and first.is_visible("Replay") == (weather == "gale")
+}
+
+const replaced_message = "Another tab's game replaced your unsaved one on breezy roof 1."
+
+test "another tab's turn replaces an unsaved hint, and the page says so" {
+  first = open_roof()
+  first.set_storage_full(true)
+  expect helpers.ask(first)[3] == "Try 180°." and first.is_visible("Not saved")
+  first.set_storage_full(false)
+  second = open_roof()
+  turn_to(second, 210)
+  wait(1m)
+  expect first.texts(css(".move:not(.early)")) == ["1 210°"]
+  expect helpers.hint(first).is_empty() and not first.is_visible("Not saved")
+  expect first.is_visible(replaced_message) and not second.is_visible(replaced_message)
+  first.click("Bolt it at 210°")
+  first.click("Bolt it")
+  expect helpers.hindsight(first) == "No heading was safe yet. That was lucky!"
+}
+
+test "the page says once that a game was replaced, and only if something unsaved was lost" {
+  set_time_limit(120s)
+  (roofs, messages) = each(
+    (`{"breezy-1":{"turns":[14]}}`, 1),
+    (`{"breezy-1":{}}`, 1),
+    (`{"breezy-1":{"turns":[20]}}`, 0),
+    (`{"gale-1":{"turns":[14]}}`, 0),
+  )
+  tab = open_roof()
+  tab.set_storage_full(true)
+  tab.press("h")
+  tab.click("Gale")
+  tab.set_storage_full(false)
+  tab.store(:local, "diary", `{"roofs":` + roofs + `}`)
+  tab.set_storage_full(each(true, false))
+  if each(true, false) { tab.press("h") }
+  wait(1m)
+  expect tab.count(css(".toast")) == messages
+  expect tab.is_visible(replaced_message) == (messages == 1)
 }
 
 const damage_message = "A saved game couldn't be read."

@@ -164,6 +164,8 @@ pub fn is_damaged(saved: Str) -> Bool {
 
 fn key(roof: Roof) -> Text { "{roof.weather.name}-{roof.number}" }
 
+pub fn key_in_words(name: Str) -> Text { name.replace("-", " roof ") }
+
 fn Diary.saved_as(self, name: Str) -> Progress { @roofs.get(name) else Progress {} }
 
 pub fn Diary.progress(self, roof: Roof) -> Progress { @saved_as(key(roof)) }
@@ -226,4 +228,24 @@ pub fn Diary.take_changes(edit self, earlier: Diary, later: Diary) {
 
     if earlier.roofs.get(name) != theirs { @roofs[name] = theirs }
   }
+}
+
+// Gives the keys of the games that weren't in the earlier save, and that `take_changes` would lose.
+pub fn Diary.unsaved_losses(self, earlier: Diary, later: Diary) -> List<Text> {
+  claim every roof: Roof {
+    own = @progress(roof)
+    is_replaced = with_changes(self, earlier, later).progress(roof) != own
+    result.has(key(roof)) == (own != earlier.progress(roof) and is_replaced)
+  }
+
+  later.roofs.keys().filter(name => {
+    earlier.roofs.get(name) != later.roofs.get(name)
+      and @saved_as(name) != earlier.saved_as(name)
+      and @saved_as(name) != later.saved_as(name)
+  })
+}
+
+fn with_changes(take diary: Diary, earlier: Diary, later: Diary) -> Diary {
+  diary.take_changes(earlier, later)
+  diary
 }
