@@ -22,10 +22,9 @@ main.bolted { grid-template-columns: minmax(0, 6fr) minmax(0, 5fr) 22rem; gap: 1
 
 @media (max-width: 44rem) {
   .page { padding-inline: 0.6rem }
-  main, main.bolted { grid-template: none / minmax(0, 1fr) }
-  .rooftop { position: static; grid-area: auto }
+  main, main.bolted { grid-template: none / minmax(0, 1fr); gap: 0.4rem }
+  .rooftop { position: static; grid-area: auto; gap: 0.3rem }
 
-  /* The screens come straight after the verdict and its slider, and the dial waits below them. */
-  .bolted .rooftop { display: contents }
-  .bolted .rooftop > :global(:not(.dial)) { order: -1 }
+  /* The replay's slider comes between the dial and the screens, since it moves both. */
+  .bolted .rooftop { order: -1 }
 }

@@ -17,3 +17,8 @@ svg { display: block; width: 100% }
 
 .knob { position: absolute; inset: 25.5%; border-radius: 50%; cursor: grab; touch-action: none }
 .knob:active { cursor: grabbing }
+
+/* Unlike dvh, svh doesn't resize the dial as a phone's address bar comes and goes. */
+@media (max-width: 44rem) {
+  .dial { width: min(100%, max(18rem, 100svh - var(--around-dial))) }
+}

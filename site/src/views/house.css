@@ -74,3 +74,11 @@ p { position: absolute; margin: 0 }
   .bubble { top: auto; bottom: 0.4rem; left: 22%; font-size: 1rem }
   .bubble::before { inset: -0.45em auto auto 1.2em; height: 0.5em; clip-path: polygon(40% 0, 100% 100%, 0 100%) }
 }
+
+/* On a phone the roof joins them, so that a turn needs no scrolling. */
+@media (max-width: 44rem) {
+  .house { display: grid; grid-template-columns: minmax(0, 1fr) minmax(0, 2fr); border-radius: 8px }
+  .rooms { gap: 0.2rem; padding: 0.2rem }
+  .who { top: 0; right: 0.25rem }
+  .bubble { bottom: 0.15rem; left: 10%; padding: 0 0.5em; font-size: 0.9rem }
+}

@@ -10,7 +10,7 @@ nav a[aria-current] { background: var(--line); color: var(--chalk) }
 nav small { color: var(--gold) }
 
 @media (max-width: 44rem) {
-  header { column-gap: 0.25rem }
+  header { gap: 0 0.25rem; padding-block: 0.3rem }
   h1 { margin-right: auto; font-size: 1.35rem }
   .roof { margin: 0; font-size: 0.8rem }
   nav { margin-right: auto }

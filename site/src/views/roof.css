@@ -32,3 +32,7 @@
 @media (max-width: 70rem) {
   .scene { aspect-ratio: 360 / 192 }
 }
+
+@media (max-width: 44rem) {
+  .scene { --aerial-width: 1.25px; height: 100%; aspect-ratio: auto }
+}
