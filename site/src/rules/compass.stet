@@ -31,8 +31,19 @@ pub fn swing(from: Heading, to: Heading) -> Int {
   if clockwise > half_circle { clockwise - notches } else { clockwise }
 }
 
-// Of two that are equally near, this gives the one that's clockwise.
+// Ties go to the nearest heading, and then clockwise.
+pub spec fn wins_tie(from: Heading, one: Heading, other: Heading) -> Bool {
+  one == other
+    or gap(from, one) < gap(from, other)
+    or (gap(from, one) == gap(from, other) and one == (from + gap(from, one)) % notches)
+}
+
 pub fn nearest(headings: [Heading], from: Heading) -> Heading? {
+  claim (result is none) == headings.is_empty()
+  claim if result is some(best) {
+    headings.has(best) and every other in headings { wins_tie(from, best, other) }
+  }
+
   headings.min_by(to => (gap(from, to), swing(from, to) < 0))
 }
 

@@ -1,4 +1,4 @@
-import ./generator { Roof, generate }
+import ./generator { generate }
 
 pub const breezy_one = Roof { weather: :breezy, number: 1 }
 

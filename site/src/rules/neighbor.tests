@@ -1,8 +1,7 @@
 import random
+import ./compass { gap }
 import ./fits { breezy_one, played }
-import ./game { Game }
 import ./generator { Roof, Weather }
-import ./neighborhood { suits_everyone }
 import ./reception { Transmitter }
 
 // Does as he says until he says to bolt it, and lists his advice.
