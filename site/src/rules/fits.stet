@@ -12,6 +12,8 @@ pub data Fit { delay: Delay, bearing: Heading }
 
 pub Fit is Ordered
 
+pub const most_fits = max_delay * notches
+
 // Says whether a delay and a bearing would have given all of a relative's shouts. A delay that the
 // weather doesn't allow explains nothing, since it goes back past the wind's first move.
 pub fn is_fit(seen: Sight, relative: Relative, fit: Fit) -> Bool {
@@ -20,16 +22,17 @@ pub fn is_fit(seen: Sight, relative: Relative, fit: Fit) -> Bool {
 
 pub fn fits_for(seen: Sight, relative: Relative) -> List<Fit> {
   claim every fit: Fit { result.has(fit) == is_fit(seen, relative, fit) }
+  claim result.size <= most_fits
 
   candidates().filter(fit => is_fit(seen, relative, fit))
 }
 
-fn candidates() -> List<Fit> {
+pub fn candidates() -> List<Fit> {
   claim every fit: Fit { result.has(fit) } by {
     prove result[(fit.delay - 1) * notches + fit.bearing] == fit
   }
 
-  List.filled_by(max_delay * notches, i => Fit { delay: 1 + i / notches, bearing: i % notches })
+  List.filled_by(most_fits, i => Fit { delay: 1 + i / notches, bearing: i % notches })
 }
 
 pub fn everyones_fits(seen: Sight) -> Trio<List<Fit>> {

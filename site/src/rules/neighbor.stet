@@ -1,14 +1,13 @@
 // The neighbor's hints. He's given only a Sight, so he knows no more than the player does.
-import ./compass { Heading, all_headings, nearest, notches, wins_tie }
-import ./deduction { expected_shout }
+import ./compass { Heading, all_headings, nearest, wins_tie }
 import ./family { Relative, Trio }
-import ./fits { Fit, everyones_fits, fits_for, has_safe_heading, is_fit, is_safe, safe_headings }
+import ./fits { Fit, fits_for, has_safe_heading, is_fit, is_safe, safe_headings }
 import ./game { Game }
 import ./generator { Roof }
 import ./neighborhood { Delay, max_delay, suits_everyone }
 import ./progress { Diary }
-import ./reception { Shout }
 import ./sight { Sight, look }
+import ./telling { most_telling }
 
 pub type Advice = bolt_here | turn_to_safety | try_turning | hold
 
@@ -80,64 +79,8 @@ fn advise(seen: Sight) -> (Advice, Heading) {
     return (if safe == here { :bolt_here } else { :turn_to_safety }, safe)
   }
 
-  telling = most_telling(seen)
-  (if telling == here { :hold } else { :try_turning }, telling)
-}
-
-fn most_telling(seen: Sight) -> Heading {
-  claim every other: Heading {
-    least = doubt(seen.path, everyones_fits(seen), result)
-    theirs = doubt(seen.path, everyones_fits(seen), other)
-    least < theirs or (least == theirs and wins_tie(seen.heading(), result, other))
-  }
-
-  found = everyones_fits(seen)
-  lowest(List.filled_by(notches, to => doubt(seen.path, found, to)), seen.heading())
-}
-
-fn lowest(totals: [Int], here: Heading) -> Heading {
-  require totals.size == notches
-  claim every other: Heading {
-    totals[result] < totals[other]
-      or (totals[result] == totals[other] and wins_tie(here, result, other))
-  }
-
-  var best = here
-  for to in 0..notches {
-    if totals[to] < totals[best]
-        or (totals[to] == totals[best] and nearest([best, to], here) == to) {
-      best = to
-    }
-  }
-
-  best
-}
-
-// Counts the pairs of a relative's fits that would shout alike from now on, for all three, if the
-// aerial went to this heading and held there for good.
-fn doubt(path: [Heading], found: Trio<List<Fit>>, to: Heading) -> Int {
-  alike_pairs(path, found.gran, to)
-    + alike_pairs(path, found.dad, to)
-    + alike_pairs(path, found.pip, to)
-}
-
-fn alike_pairs(path: [Heading], found: [Fit], to: Heading) -> Int {
-  found.sum(one => found.count(other => one < other and shout_alike(path, one, other, to)))
-}
-
-// Once the move has reached the slowest of them, every fit says "Same".
-fn shout_alike(path: [Heading], one: Fit, other: Fit, to: Heading) -> Bool {
-  for holds in 0..=max_delay {
-    if future_shout(path, one, to, holds) != future_shout(path, other, to, holds) { return false }
-  }
-
-  true
-}
-
-// What a fit would shout after one more move, and this many holds.
-fn future_shout(path: [Heading], fit: Fit, to: Heading, holds: Int) -> Shout {
-  step = path.size + holds - fit.delay
-  expected_shout(fit.bearing, path.get(step - 1) else to, path.get(step) else to)
+  best = most_telling(seen)
+  (if best == here { :hold } else { :try_turning }, best)
 }
 
 pub proof fn never_misleads(game: Game) {
@@ -159,4 +102,74 @@ pub proof fn gives_nothing_away(one: Game, other: Game) {
   claim hint(Sight(one)) == hint(Sight(other))
 
   sight.keeps_the_secret(one, other)
+}
+
+// Takes every turn that he advises, and gives his last word. The page never calls this, which is
+// here for its claims.
+pub fn follow_him(edit game: Game) -> Advice {
+  require not game.is_bolted
+  claim terminates
+  claim never panics
+  claim result == :bolt_here
+
+  var holds = 0
+  while advise(Sight(game)).0 is :try_turning | :hold {
+    // Each turn lessens the doubt that holding would leave, and he never holds for long.
+    decreases (lasting_doubt(Sight(game)), max_delay - holds)
+    invariant not game.is_bolted
+      and 0 <= holds <= max_delay
+      and telling.has_held(Sight(game), holds)
+
+    seen = Sight(game)
+    to = advise(seen).1
+    proof holds_only_while_waiting(game)
+    game.turn_to(to)
+    proof makes_progress(seen, Sight(game), holds)
+    holds = if to == seen.heading() { holds + 1 } else { 0 }
+  }
+
+  before = Sight(game)
+  if advise(before) is (:turn_to_safety, safe) { game.turn_to(safe) }
+  proof fits.safe_stays_safe(before, Sight(game))
+  advise(Sight(game)).0
+}
+
+spec fn lasting_doubt(seen: Sight) -> Int {
+  telling.doubt(seen.path, fits.everyones_fits(seen), seen.heading())
+}
+
+proof fn makes_progress(seen: Sight, next: Sight, holds: Int) {
+  spec to = most_telling(seen)
+
+  require telling.is_next(seen, to, next) and telling.has_held(seen, holds)
+
+  claim if to == seen.heading() {
+    lasting_doubt(next) <= lasting_doubt(seen) and telling.has_held(next, holds + 1)
+  } else {
+    lasting_doubt(next) < lasting_doubt(seen)
+  }
+
+  telling.turning_keeps_its_promise(seen, to, next)
+}
+
+// If every fit had the true bearing, a winning heading would be safe.
+proof fn holds_only_while_waiting(game: Game) {
+  spec seen = Sight(game)
+  claim if telling.has_held(seen, max_delay) and most_telling(seen) == seen.heading() {
+    has_safe_heading(seen)
+  } by {
+    prove every who: Relative {
+      every fit: Fit {
+        if is_fit(seen, who, fit) { fit.bearing == fits.true_fit(game, who).bearing }
+      }
+    } by {
+      if fit.bearing != fits.true_fit(game, who).bearing {
+        telling.holding_ends(seen, who, fit, fits.true_fit(game, who))
+      }
+    }
+
+    prove every heading: Heading {
+      if suits_everyone(game.neighborhood.viewers, heading) { is_safe(seen, heading) }
+    }
+  }
 }

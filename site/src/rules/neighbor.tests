@@ -2,7 +2,7 @@ import random
 import ./compass { gap }
 import ./fits { breezy_one, played }
 import ./generator { Roof, Weather }
-import ./reception { Transmitter }
+import ./reception { Shout, Transmitter }
 
 // Does as he says until he says to bolt it, and lists his advice.
 fn follow(edit game: Game) -> List<Text> {
