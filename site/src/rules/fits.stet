@@ -63,6 +63,9 @@ pub spec fn is_safe(seen: Sight, heading: Heading) -> Bool {
 
 pub fn safe_headings(seen: Sight) -> List<Heading> {
   claim every heading: Heading { result.has(heading) == is_safe(seen, heading) }
+  claim result.is_empty() == not has_safe_heading(seen) by {
+    prove result.is_empty() or result.has(result[0])
+  }
 
   found = everyones_fits(seen)
   all_headings.filter(heading => reaches_all(seen, found, heading))
