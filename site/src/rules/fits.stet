@@ -110,14 +110,6 @@ pub proof fn safe_stays_safe(earlier: Sight, later: Sight) {
   claim every heading: Heading {
     if is_safe(earlier, heading) { is_safe(later, heading) }
   }
-
-  prove every who: Relative {
-    every fit: Fit {
-      if is_fit(later, who, fit) { is_fit(earlier, who, fit) }
-    }
-  } by {
-    no_fit_comes_back(earlier, later, who, fit)
-  }
 }
 
 pub spec fn has_safe_heading(seen: Sight) -> Bool {

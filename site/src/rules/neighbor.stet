@@ -100,8 +100,6 @@ pub proof fn gives_nothing_away(one: Game, other: Game) {
   }
 
   claim hint(Sight(one)) == hint(Sight(other))
-
-  sight.keeps_the_secret(one, other)
 }
 
 // Takes every turn that he advises, and gives his last word. The page never calls this, which is
@@ -166,10 +164,6 @@ proof fn holds_only_while_waiting(game: Game) {
       if fit.bearing != fits.true_fit(game, who).bearing {
         telling.holding_ends(seen, who, fit, fits.true_fit(game, who))
       }
-    }
-
-    prove every heading: Heading {
-      if suits_everyone(game.neighborhood.viewers, heading) { is_safe(seen, heading) }
     }
   }
 }

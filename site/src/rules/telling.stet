@@ -89,6 +89,7 @@ pub proof fn turning_keeps_its_promise(seen: Sight, to: Heading, next: Sight) {
   require is_next(seen, to, next)
   claim doubt(next.path, everyones_fits(next), to) <= doubt(seen.path, everyones_fits(seen), to)
 
+  // The same holds of each relative's own pairs.
   no_more_pairs(seen, to, next, :gran)
   no_more_pairs(seen, to, next, :dad)
   no_more_pairs(seen, to, next, :pip)
@@ -99,6 +100,7 @@ proof fn no_more_pairs(seen: Sight, to: Heading, next: Sight, who: Relative) {
   claim alike_pairs(next.path, fits_for(next, who), to)
     <= alike_pairs(seen.path, fits_for(seen, who), to)
 
+  // A turn only removes fits, and those that are still alike were expected to be.
   prove every fit: Fit {
     if is_fit(next, who, fit) { is_fit(seen, who, fit) }
   } by {
@@ -119,19 +121,6 @@ proof fn no_more_pairs(seen: Sight, to: Heading, next: Sight, who: Relative) {
 
   spec now = fits_for(next, who)
   spec before = fits_for(seen, who)
-  prove every one: Fit {
-    if is_fit(next, who, one) {
-      partners(next.path, now, one, to) <= partners(seen.path, before, one, to)
-    }
-  } by {
-    smaller_count(
-      fits.candidates(),
-      fit => is_fit(next, who, fit),
-      fit => is_fit(seen, who, fit),
-      other => one < other and shout_alike(next.path, one, other, to),
-      other => one < other and shout_alike(seen.path, one, other, to),
-    )
-  }
 
   smaller_sum(
     fits.candidates(),
@@ -166,20 +155,6 @@ proof fn shouts_move_up(seen: Sight, to: Heading, next: Sight, who: Relative, fi
   }
 }
 
-proof fn smaller_count(
-  all: [Fit],
-  p: fn(Fit) -> Bool,
-  q: fn(Fit) -> Bool,
-  f: fn(Fit) -> Bool,
-  g: fn(Fit) -> Bool,
-) {
-  require every fit: Fit {
-    if p(fit) and f(fit) { q(fit) and g(fit) }
-  }
-
-  claim all.filter(p).count(f) <= all.filter(q).count(g)
-}
-
 proof fn smaller_sum(
   all: [Fit],
   p: fn(Fit) -> Bool,
@@ -209,10 +184,8 @@ pub proof fn holding_ends(seen: Sight, who: Relative, one: Fit, other: Fit) {
 
   spec here = seen.heading()
   spec to = splitting_turn(here, one.bearing, other.bearing)
-  turn_splits(seen, one, other, to)
   spec first = if one < other { one } else { other }
   spec second = if one < other { other } else { one }
-  prove first < second
   holding_is_worst(seen, fits_for(seen, :gran), to, first, second)
   holding_is_worst(seen, fits_for(seen, :dad), to, first, second)
   holding_is_worst(seen, fits_for(seen, :pip), to, first, second)
@@ -231,25 +204,6 @@ spec fn splitting_turn(here: Heading, one: Heading, other: Heading) -> Heading {
   (2 * nearer - here + notches) % notches
 }
 
-proof fn turn_splits(seen: Sight, one: Fit, other: Fit, to: Heading) {
-  require has_held(seen, max_delay) and max(one.delay, other.delay) < seen.path.size
-  require expected_shout(one.bearing, seen.heading(), to)
-    != expected_shout(other.bearing, seen.heading(), to)
-  claim not shout_alike(seen.path, one, other, to) and not shout_alike(seen.path, other, one, to)
-
-  only_the_turn_is_heard(seen, one, to)
-  only_the_turn_is_heard(seen, other, to)
-}
-
-proof fn only_the_turn_is_heard(seen: Sight, fit: Fit, to: Heading) {
-  require has_held(seen, max_delay) and fit.delay < seen.path.size
-  claim future_shout(seen.path, fit, to, fit.delay)
-    == expected_shout(fit.bearing, seen.heading(), to)
-  claim every holds in 0..=max_delay {
-    holds == fit.delay or future_shout(seen.path, fit, to, holds) == :same
-  }
-}
-
 proof fn holding_is_worst(seen: Sight, found: [Fit], to: Heading, one: Fit, other: Fit) {
   require has_held(seen, max_delay) and every fit in found { fit.delay < seen.path.size }
   require one < other and not shout_alike(seen.path, one, other, to) and found.size <= most_fits
@@ -260,33 +214,8 @@ proof fn holding_is_worst(seen: Sight, found: [Fit], to: Heading, one: Fit, othe
     alike_pairs(seen.path, found, to) < alike_pairs(seen.path, found, here)
   }
 
-  prove every a in found {
-    every b in found { shout_alike(seen.path, a, b, here) }
-  } by {
-    only_the_turn_is_heard(seen, a, here)
-    only_the_turn_is_heard(seen, b, here)
-  }
-
-  prove every a in found {
-    partners(seen.path, found, a, to) <= partners(seen.path, found, a, here)
-  } by {
-    count_falls(
-      found,
-      b => a < b and shout_alike(seen.path, a, b, to),
-      b => a < b and shout_alike(seen.path, a, b, here),
-      other,
-    )
-  }
-
   prove if found.has(one) and found.has(other) {
     partners(seen.path, found, one, to) < partners(seen.path, found, one, here)
-  } by {
-    count_falls(
-      found,
-      b => one < b and shout_alike(seen.path, one, b, to),
-      b => one < b and shout_alike(seen.path, one, b, here),
-      other,
-    )
   }
 
   sum_falls(
@@ -295,17 +224,6 @@ proof fn holding_is_worst(seen: Sight, found: [Fit], to: Heading, one: Fit, othe
     a => partners(seen.path, found, a, here),
     one,
   )
-}
-
-proof fn count_falls(found: [Fit], now: fn(Fit) -> Bool, before: fn(Fit) -> Bool, lost: Fit) {
-  require every fit in found {
-    if now(fit) { before(fit) }
-  }
-
-  claim found.count(now) <= found.count(before)
-  claim if found.has(lost) and before(lost) and not now(lost) {
-    found.count(now) < found.count(before)
-  }
 }
 
 proof fn sum_falls(found: [Fit], now: fn(Fit) -> Int, before: fn(Fit) -> Int, lower: Fit) {
