@@ -84,7 +84,7 @@ All but the last of these are about the code in site/src/rules.
 ### Checked as it runs
 
 - The generator checks the winning headings and the start of each neighborhood that it draws, and draws again until one passes.
-- A save is checked as it's read. If one roof's game is damaged, that roof starts afresh. If the save can't be split into roofs, they all do. The damaged text stays in the browser's storage under another key, and the page says that a saved game couldn't be read, until that's dismissed. A misspelled name in a save may go unnoticed: a field or a roof whose name is wrong is read as if it had never been saved.
+- A save is checked as it's read. If one roof's game is damaged, that roof starts afresh. If the save can't be split into roofs, they all do. The damaged text stays in the browser's storage under another key, and the page says that a saved game couldn't be read, until that's dismissed. A misspelled name in a save may go unnoticed, and that field or roof is then read as if it had never been saved.
 
 ### Only tested
 
