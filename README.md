@@ -32,6 +32,16 @@ There are 9,999 roofs in each weather. The page opens on today's, and an address
 
 Each game is saved in the browser, and a bolted roof stays bolted. If a save fails, the game goes on, and the page shows "Not saved" for as long as anything on any roof is unsaved. It tries again with each move, and every ten seconds. Reloading or closing the page before then loses what's unsaved. If another tab has saved a game on the same roof meanwhile, that's the one that's kept, and the page says so until that's dismissed.
 
+### Game links
+
+From the first turn until the bolt, **Copy game link** copies the roof's link with your turns added, such as `?weather=breezy&roof=1&turns=180,180,90`. The list has the aerial's heading after each turn, so a hold repeats one. Copying changes nothing in the game.
+
+Opening the link, in any browser, brings that roof's game up to those turns. They count toward the shows, and are saved like any others. The address then names only the weather and the roof. **A link carries no guesses or hints.** Those that the browser already has on that roof stay, though a new turn ends the hint on show, as always.
+
+**A link only ever adds turns,** since shouts are never dropped from the log, and a bolted roof stays bolted. So if the browser's game on that roof is bolted, has gone further than the link, or has turned another way, it's kept as it is, and the page says so until that's dismissed. To see such a link's game, open it in a private window.
+
+Each entry must be one of 0, 15, 30 and so on to 345, written just so, and the link must name a real weather and roof. Otherwise none of its turns is taken, the page opens as it would without them, and it says "That link's turns couldn't be read." until that's dismissed. The turns leave the address either way, so a reload doesn't say it again. An empty `turns=` is the same as none.
+
 ### The neighbor
 
 He knows only the moves, the shouts, the reaches and the weather's longest delay, and ignores your guesses. A *fit* for a relative is a delay and a bearing that would have given all of their shouts so far. A heading is *safe* if it's within reach of every fit's bearing, for all three relatives.
