@@ -1,4 +1,5 @@
 // The address says which roof is being played, so a link to it shares the puzzle.
+import browser
 import locale
 import router
 import time
@@ -37,3 +38,5 @@ fn number_for(day: time.Date) -> RoofNumber {
 }
 
 pub fn link(to: Roof) -> Href { "?weather={to.weather.name}&roof={to.number}" }
+
+pub fn full_link(to: Roof) -> Text { "{window.location.origin}{window.location.pathname}{link(to)}" }

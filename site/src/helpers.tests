@@ -79,3 +79,21 @@ pub fn follow(tab: BrowserTab, times: Int) -> List<List<Text>> {
 }
 
 pub fn hindsight(tab: BrowserTab) -> Text { tab.texts(css(".hindsight")).join("") }
+
+// This leaves a guess, a pin and a hint in the game, and the aim at 300°.
+pub fn play_three_turns_and_guess(tab: BrowserTab) {
+  turn_to(tab, 180)
+  tab.click("Hold it")
+  turn_to(tab, 90)
+  guess_delay(tab, "Dad", 2)
+  pin(tab, "gran", 195)
+  tab.click("Ask the neighbor")
+}
+
+// Copies the game's link, and gives what follows its host.
+pub fn game_link(tab: BrowserTab) -> Text {
+  tab.click("Copy game link")
+  copied = tab.copied() else panic("something was copied")
+  rest = copied.cut_text("://").1 else panic("it's a full link")
+  "/{rest.cut('/').1 else ""}"
+}

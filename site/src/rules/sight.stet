@@ -82,6 +82,9 @@ pub fn Sight.heading(self) -> Heading {
 // Counts the positions that the aerial had before the player's first turn.
 pub fn Sight.drift_size(self) -> Int { @path.size - @log.size }
 
+// The aerial's heading after each of the player's turns.
+pub fn Sight.turns(self) -> List<Heading> { @path[@drift_size()..] }
+
 // Gives the turn, counting from 1, that led to a step of the path. It's 0 or less for the drift.
 pub fn Sight.turn_at(self, step: Int) -> Int { step + 1 - @drift_size() }
 

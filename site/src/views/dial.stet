@@ -6,6 +6,7 @@ import ../rules/family { Relative }
 import ./aerial { Aerial }
 import ./polar { Point }
 import ./rings { Ring }
+import ./share { CopyGameLink }
 
 const face_radius = 124.0
 const label_radius = 239.0
@@ -21,7 +22,7 @@ pub view Dial() {
       <Aerial degrees={polar.wound_degrees(replay.path_so_far)}/>
       <circle class="hub" r="8"/>
     </svg>
-    if not play.current.is_bolted() { <Knob/> }
+    if not play.current.is_bolted() { <Knob/><CopyGameLink/> }
   </div>
 }
 

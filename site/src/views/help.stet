@@ -54,6 +54,11 @@ view Rules() {
     "safe, it's sure to give three pictures. Asking costs no turn and no star, but your result "
     "counts the hints. Asking again before the next turn is free."
   </p>
+  <p>
+    <b>"Copy game link "</b>
+    "copies a link with your turns so far, but no guesses or hints, so that you can carry on in "
+    "another browser or show a friend."
+  </p>
   <ul>
     for weather in Weather.all {
       <li>

@@ -1,11 +1,10 @@
 // What to do once a game is over.
-import browser
 import icons { Icon }
-import widgets/toasts
 import ../address
 import ../play
 import ../rules/awards { Award }
 import ../rules/generator { Roof, Weather }
+import ./share
 
 pub view NextSteps() {
   live harder = Weather.all.get(Int(play.roof.weather) + 1)
@@ -36,12 +35,8 @@ action copy_result() {
   result = """
     Better, Worse, Hold It: roof {play.roof.number}, {play.roof.weather.name}
     {stars} in {play.current.log.size.with_noun("turn", "turns")}{hints}
-    {window.location.origin}{window.location.pathname}{address.link(play.roof)}
+    {address.full_link(play.roof)}
     """
 
-  if await Clipboard.write(result) {
-    toasts.show("Copied, with a link to this roof.", kind: :success)
-  } else {
-    toasts.show("This browser wouldn't copy it.", kind: :error)
-  }
+  await share.copy_text(result, "Copied, with a link to this roof.")
 }
