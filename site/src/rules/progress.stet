@@ -20,8 +20,9 @@ pub type Progress {
 
 pub Progress is Json
 
-// Once the aerial is bolted, nothing more is written down.
-pub type Entry = turn(Heading) | note(Relative, Note) | hint | bolt
+// Once the aerial is bolted, nothing more is written down. A link has all of a game's turns, from
+// the first.
+pub type Entry = turn(Heading) | link(List<Heading>) | note(Relative, Note) | hint | bolt
 
 pub fn Progress.hint_count(self) -> Int { @hints.size }
 
@@ -32,13 +33,26 @@ pub fn Progress.has_hint(self) -> Bool {
   not @is_bolted and @hints.has(@turns.size)
 }
 
+// Says whether a link's turns carry on from this game's. Taking any others would drop shouts from
+// the log, or move a bolted aerial.
+pub fn Progress.is_behind(self, linked: [Heading]) -> Bool {
+  claim result == (not @is_bolted and @turns.size < linked.size and @turns.is_prefix_of(linked))
+
+  not @is_bolted and @turns.size < linked.size and linked.starts_with(@turns)
+}
+
 pub fn Progress.record(edit self, entry: Entry) {
   claim if old @is_bolted { identical(self, old self) }
   claim @turns[..old @turns.size] == old @turns
   claim if entry is :turn(heading) and not old @is_bolted { @turns == old @turns + [heading] }
 
+  // A link puts the game at exactly its turns, or else changes nothing.
+  claim if entry is :link(linked) {
+    if (old self).is_behind(linked) { @turns == linked } else { identical(self, old self) }
+  }
+
   // A note, a hint or a bolt adds no turn.
-  claim if entry is not :turn(_) { @turns == old @turns }
+  claim if entry is not (:turn(_) | :link(_)) { @turns == old @turns }
 
   // A bolt is recorded, and nothing else bolts the aerial.
   claim @is_bolted == (old @is_bolted or entry is :bolt)
@@ -60,12 +74,14 @@ pub fn Progress.record(edit self, entry: Entry) {
   claim @has_hint() == match entry {
     :hint => not @is_bolted
     :note(_, _) => (old self).has_hint()
+    :link(_) => (old self).has_hint() and @turns == old @turns
     :turn(_) | :bolt => false
   }
 
   if @is_bolted { return }
   match entry {
     :turn(heading) => @turns.push(heading)
+    :link(linked) => if @is_behind(linked) { @turns = linked }
     :note(relative, note) => @notes.get(relative) = note
     :hint => if not @has_hint() { @hints.push(@turns.size) }
     :bolt => @is_bolted = true

@@ -85,3 +85,19 @@ test "hints outlast a bad delay, but one on a turn that wasn't taken is damage" 
   )
   expect Progress.read(saved)?.hint_count() == count
 }
+
+test "a link is the same as taking the turns that the game lacks" (
+  earlier: Progress,
+  more: List<Heading>,
+) {
+  var by_hand = copy earlier
+  for heading in more { by_hand.record(:turn(heading)) }
+
+  expect with_entry(earlier, :link(earlier.turns + more)) == by_hand
+}
+
+test "a link that lacks one of the game's turns changes nothing" {
+  game = Progress { turns: [12, 12, 6], hints: [3] }
+  linked: List<Heading> = each([], [12, 12], [12, 12, 7], [11, 12, 6, 18], [12, 6, 12, 12, 6])
+  expect with_entry(game, :link(linked)) == game
+}
