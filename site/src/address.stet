@@ -13,7 +13,7 @@ pub var todays_number = number_now()
 var opening_number = number_now()
 
 pub live roof = Roof {
-  weather: Weather.from_name(router.query("weather") else "") else :calm,
+  weather: asked_weather() else :calm,
   number: asked_number() else @opening_number,
 }
 
@@ -28,6 +28,20 @@ task follow_calendar {
 pub fn name_roof() {
   if asked_number() is none { router.replace(link(@roof)) }
 }
+
+// A reload then opens the same page, without opening a game's link again.
+pub fn drop_turns() {
+  match (router.query("weather"), router.query("roof")) {
+    (some(weather), some(number)) => router.replace("?weather={weather}&roof={number}")
+    (some(weather), none) => router.replace("?weather={weather}")
+    (none, some(number)) => router.replace("?roof={number}")
+    (none, none) => router.replace("./")
+  }
+}
+
+pub fn names_real_roof() -> Bool { asked_weather() is not none and asked_number() is not none }
+
+fn asked_weather() -> Weather? { Weather.from_name(try router.query("weather")) }
 
 fn asked_number() -> RoofNumber? { RoofNumber.of(try (try router.query("roof")).to_int()) }
 

@@ -5,6 +5,7 @@ import ./rules/compass { Heading, rotated }
 import ./rules/deduction
 import ./rules/family { Relative }
 import ./rules/generator { Roof, last_roof_number }
+import ./rules/link
 import ./rules/neighborhood { Delay }
 import ./rules/notes { Note, pinned_sweet_spot, true_notes }
 import ./rules/progress { Entry }
@@ -37,6 +38,30 @@ task forget_aim {
   restart on @roof
 
   cancel_aim()
+}
+
+task open_link {
+  written = router.query("turns") else return
+  turns = if address.names_real_roof() { link.read_turns(written) } else { none }
+  address.drop_turns()
+  if written.is_empty() { return }
+  if turns is some(linked) {
+    carry_on(linked)
+  } else {
+    saves.warn("That link's turns couldn't be read.")
+  }
+}
+
+fn carry_on(linked: List<Heading>) {
+  saves.catch_up()
+  if saves.is_behind(@roof, linked) { record(:link(linked)) }
+
+  game = "Your game on {@roof.weather.name} roof {@roof.number}"
+  if @current.is_bolted() {
+    saves.warn("{game} is already bolted, so it was kept.")
+  } else if @current.turns() != linked {
+    saves.warn("{game} has turns that aren't in that link, so it was kept.")
+  }
 }
 
 pub fn aim_at(heading: Heading) { @lined_up = heading }

@@ -2,6 +2,7 @@
 import storage
 import widgets/toasts
 import ./rules/awards { Award }
+import ./rules/compass { Heading }
 import ./rules/family { Trio }
 import ./rules/generator { Roof }
 import ./rules/neighbor { Hint }
@@ -46,6 +47,10 @@ pub fn hint_on(roof: Roof) -> Hint? { neighbor.hint_on(@diary.value, roof) }
 
 pub fn hint_count_on(roof: Roof) -> Int { @diary.value.progress(roof).hint_count() }
 
+pub fn is_behind(roof: Roof, linked: [Heading]) -> Bool {
+  @diary.value.progress(roof).is_behind(linked)
+}
+
 pub fn record(roof: Roof, entry: Entry) {
   catch_up()
   @diary.change(it => it.record(roof, entry))
@@ -88,4 +93,4 @@ fn save_again() {
 }
 
 // A warning stays until it's dismissed, since the player may be looking at another tab.
-fn warn(message: Str) { toasts.show(message, kind: :warning, duration: 0s) }
+pub fn warn(message: Str) { toasts.show(message, kind: :warning, duration: 0s) }
