@@ -53,4 +53,6 @@ fn number_for(day: time.Date) -> RoofNumber {
 
 pub fn link(to: Roof) -> Href { "?weather={to.weather.name}&roof={to.number}" }
 
-pub fn full_link(to: Roof) -> Text { "{window.location.origin}{window.location.pathname}{link(to)}" }
+pub fn full_link(to: Roof) -> Text {
+  "{window.location.origin}{window.location.pathname}{link(to)}"
+}
