@@ -66,17 +66,19 @@ All but the last of these are about the code in site/src/rules.
 
 - **Every shout is truthful.** It compares two consecutive positions, exactly that relative's delay ago. It's "better" just when the later one is nearer their transmitter, and "worse" just when it's further. No turn changes a delay.
 - **Every neighborhood can be won.** None can exist unless some heading gives all three channels a watchable picture. Each roof has its weather's number of winning headings, starts on none of them, and has no delay longer than its weather allows.
-- **No shout is dropped.** Every turn has three shouts in the log. No later turn, note, hint or bolt removes or changes one.
+- **No shout is dropped.** Every turn has three shouts in the log. No later turn, link, note, hint or bolt removes or changes one.
 - **The delays and bearings stay secret until the aerial is bolted.** Before then, the page is given only the moves, the shouts and each channel's reach, and no star is earned. Two games that agree on those give the page exactly the same, whatever their delays and bearings.
 - **The rings and the gold follow your guesses.** A bearing is lit just when a transmitter there, at the guessed delay, would have given all of that relative's shouts. So the right delay always lights the real one. A heading is gold just when it's within reach of all three pins.
 - **A safe heading always wins.** Bolting at a heading that the neighbor calls safe, or where he says "Bolt it here.", gives three pictures.
 - **Following him always reaches "Bolt it here.",** from any position before the bolt. It isn't promised to be in time for the shows.
 - **He gives away no secret.** Two unbolted games with the same moves, shouts and reaches get the same hint, whatever their delays, bearings and guesses.
 - **His hint follows the rules above.** It has just the delays and bearings that fit, and no delay that the weather doesn't allow. He advises the nearest safe heading whenever there is one, and otherwise the heading with the lowest total. Ties go to the nearest, and then clockwise. That a total is the right count of pairs is only tested, against a plain model.
-- **Every hint is counted.** A roof has a hint only if its game has counted one on this turn, and isn't bolted. Asking adds one unless there's already a hint, and no turn, note or bolt changes the count. A turn or the bolt ends the hint, and a note doesn't.
+- **Every hint is counted.** A roof has a hint only if its game has counted one on this turn, and isn't bolted. Asking adds one unless there's already a hint, and no turn, link, note or bolt changes the count. A turn, a link that adds one, or the bolt ends the hint, and nothing else does.
 - **The verdict's hindsight is right.** No heading was safe before the turn that it finds, and one was from then on. If it finds none, none ever was. A game is lucky just when it has three pictures at a heading that isn't safe.
 - **The stars are fair.** The first is earned just when the aerial is bolted within reach of all three transmitters, and the second when that also took no more turns than the weather allows. The third is earned just when all three delays are right, and the fourth when all three pins are.
-- **What's recorded is what you did.** A turn adds that turn, a note changes that relative's guess, asking counts a hint, and a bolt bolts the aerial. None of them does anything else, and after a bolt nothing changes, not even the count of hints.
+- **What's recorded is what you did.** A turn adds that turn, a link adds the turns that the game lacks, a note changes that relative's guess, asking counts a hint, and a bolt bolts the aerial. None of them does anything else, and after a bolt nothing changes, not even the count of hints.
+- **A link carries the game.** A game's turns, written as a link's list, read back and recorded in a new browser's diary, give the same moves and shouts. A list is read just when it's empty or every entry is one of 0, 15 and so on to 345, written just so. Putting the list in the address, and finding it and the roof there again, is only tested.
+- **A link only adds turns.** If a game isn't bolted, and the link begins with all of its turns, the game ends up at exactly the link's. Otherwise it doesn't change. No link changes a guess, or another roof's game.
 - **Each roof has its own game.** It starts with no turn, guess, hint or bolt. Recording on one leaves every other roof and weather alone. Playing a saved game's turns again never panics.
 - **A saved delay that the weather doesn't allow is no guess,** so no guess is more than the number of the wind's moves in the log. Reading a save whose delay isn't from 1 to 5 at all, and keeping the rest of that game, is only tested.
 - **Joining two tabs' saves keeps each game whole.** A roof gets the other tab's game just when that tab has changed it, and otherwise keeps its own. A roof is listed as lost just when that replaces an unsaved game with a different one. That the page joins the right saves after one fails is only tested.
@@ -88,7 +90,7 @@ All but the last of these are about the code in site/src/rules.
 - saves.stet itself is only tested. No claim stops it from saving the wrong diary, or from looking at one of its own making, for a hint or anything else.
 - The reaches are shown on purpose, as the pins' arcs and the gold. With the number of winning headings, they hint at how far apart the transmitters are. The generator also never starts near a winning heading, puts two transmitters on one bearing, or gives all three relatives one delay.
 - The secret is kept from the screen, and not from someone who runs the page's code or bolts the same roof in another browser.
-- Hints are counted in a game, so they go with it if it's lost unsaved, or replaced by another tab's. A tab that's still running the version from before the neighbor drops every roof's hints when it saves.
+- Hints are counted in a game, so they go with it if it's lost unsaved, or replaced by another tab's. Nor does a link carry the count to another browser. A tab that's still running the version from before the neighbor drops every roof's hints when it saves.
 - The browser's storage has no lock, so if two tabs save within a few milliseconds, one entry can be lost.
 
 ### Checked as it runs
@@ -103,13 +105,16 @@ All but the last of these are about the code in site/src/rules.
 - Games survive a reload, and saves from the first version still open. Tabs share them, and a tab that has missed another's save doesn't undo it. A damaged game costs no other roof its own.
 - "Not saved" shows just when a reload would lose a turn, a guess, a hint or a bolt. Once there's room, an open page saves within a minute, and undoes nothing that another tab has saved.
 - No turn removes a shout, whichever saves fail, unless another tab's saved game has won that roof. Two tabs are compared with a plain model. The page says once which roof's unsaved game was replaced.
+- Copying a link changes no hint, aim or save. Opening one saves its turns, even if room comes only later, and takes them out of the address. The page says when a link couldn't be read, or a game was kept in its place.
+- A link with 500 turns opens. Its speed was only measured by hand, in Chromium: under a second more than an empty roof takes.
 - Midnight never changes the roof that's on the screen.
 - The aerial is bolted only at the heading that the question named. If another tab has moved or bolted it meanwhile, the page says which.
 - Only a finished game is ever rewound, so until then the dial shows the aerial where it is.
 - The page keeps the secret. Two pairs of roofs with the same shouts and different answers are played side by side, and read the same until they're bolted.
 - The advice stops telling you to wait for your first hold or move once the weather's longest delay has passed, whatever the real delays are.
 - At 1280 by 800, each turn leaves the newest row, the log's + and − and the dial in view, and earlier rows can be scrolled back to. A hint is in view with them, and moves no button. It takes the place of the general advice, which moves under the buttons.
-- At 390 by 664, the newest three shouts, any hint, the dial and its buttons are on the screen without scrolling, though a warning covers the buttons until it's dismissed. After the bolt, so are the verdict, the dial and the replay's controls.
+- At 390 by 664, the newest three shouts, any hint, the dial and its buttons are on the screen without scrolling, though a warning covers the buttons until it's dismissed, and "Copied" does for five seconds. After the bolt, so are the verdict, the dial and the replay's controls.
+- At both sizes, **Copy game link** is in view, in a corner of the dial, and moves nothing when it appears.
 - The neighbor answers after 500 turns. His speed was only measured by hand, in Chromium: about 0.2 s there, and on a gale's first turn, which has the most fits.
 - The replay's rings go by the turn on show.
 - Buttons can be read, a notice's too. `stet test --scripts` measures their contrast in pictures of the page, which needs Python 3.
@@ -122,6 +127,7 @@ All but the last of these are about the code in site/src/rules.
 | rules/ | The game, as plain types and functions with their claims |
 | rules/sight.stet | All that the page is told about a game, and the proof that it keeps the secret |
 | rules/neighbor.stet, fits.stet, telling.stet | The hints, what the shouts prove, and the most telling heading |
+| rules/link.stet | The list of turns in a game's link, and the proof that it carries the game |
 | saves.stet | The diary that the browser keeps |
 | play.stet, replay.stet, address.stet | The page's state |
 | app.stet, keys.stet, views/ | The views, each with its style sheet, and the shortcuts |
