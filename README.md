@@ -62,35 +62,36 @@ The verdict also gives the first turn after which any heading was safe. It says 
 
 ### Proved
 
-All but the last of these are about the code in site/src/rules.
+All but the last of these are about the game's rules, in site/src/rules. That the page uses them properly is only tested, as the next section says.
 
-- **Every shout is truthful.** It compares two consecutive positions, exactly that relative's delay ago. It's "better" just when the later one is nearer their transmitter, and "worse" just when it's further. No turn changes a delay.
-- **Every neighborhood can be won.** None can exist unless some heading gives all three channels a watchable picture. Each roof has its weather's number of winning headings, starts on none of them, and has no delay longer than its weather allows.
-- **No shout is dropped.** Every turn has three shouts in the log. No later turn, link, note, hint or bolt removes or changes one.
-- **The delays and bearings stay secret until the aerial is bolted.** Before then, the page is given only the moves, the shouts and each channel's reach, and no star is earned. Two games that agree on those give the page exactly the same, whatever their delays and bearings.
+- **Every shout is truthful.** It compares the aerial's position before and after one move, made exactly as many turns ago as that relative is behind. It's "better" just when that move ended nearer their transmitter, and "worse" just when it ended further away. No turn changes a delay.
+- **Every neighborhood can be won.** Some heading always gives all three channels a watchable picture. Each roof has its weather's number of winning headings, starts on none of them, and has no delay longer than its weather allows.
+- **No shout is dropped.** Every turn has three shouts in the log. No later turn, link, guess, hint or bolt removes or changes one.
+- **The delays and bearings stay secret until the aerial is bolted.** Before then, the page is given only the moves, the shouts and each channel's reach, and no star is earned. Two games that agree on those look the same to the page, whatever their delays and bearings.
 - **The rings and the gold follow your guesses.** A bearing is lit just when a transmitter there, at the guessed delay, would have given all of that relative's shouts. So the right delay always lights the real one. A heading is gold just when it's within reach of all three pins.
 - **A safe heading always wins.** Bolting at a heading that the neighbor calls safe, or where he says "Bolt it here.", gives three pictures.
-- **Following him always reaches "Bolt it here.",** from any position before the bolt. It isn't promised to be in time for the shows.
+- **Following the neighbor always reaches "Bolt it here.",** from any position before the bolt. It isn't promised to be in time for the shows.
 - **He gives away no secret.** Two unbolted games with the same moves, shouts and reaches get the same hint, whatever their delays, bearings and guesses.
-- **His hint follows the rules above.** It has just the delays and bearings that fit, and no delay that the weather doesn't allow. He advises the nearest safe heading whenever there is one, and otherwise the heading with the lowest total. Ties go to the nearest, and then clockwise. That a total is the right count of pairs is only tested, against a plain model.
-- **Every hint is counted.** A roof has a hint only if its game has counted one on this turn, and isn't bolted. Asking adds one unless there's already a hint, and no turn, link, note or bolt changes the count. A turn, a link that adds one, or the bolt ends the hint, and nothing else does.
-- **The verdict's hindsight is right.** No heading was safe before the turn that it finds, and one was from then on. If it finds none, none ever was. A game is lucky just when it has three pictures at a heading that isn't safe.
+- **His hint follows the rules above.** It has just the delays and bearings that fit, and no delay that the weather doesn't allow. He advises the nearest safe heading whenever there is one, and otherwise the one that he scores as most telling. Ties go to the nearest, and then clockwise. That his scores are right is only tested.
+- **Every hint is counted, in the game where you asked.** A hint shows only once it's been counted, and stays until the next turn or the bolt. Asking adds one to the count, unless a hint is already showing, and nothing else changes it. A link doesn't carry the count to another browser.
+- **The verdict's hindsight is right.** No heading was safe before the turn that it names, and one was from then on. If it names no turn, no heading ever was. A game is lucky just when it has three pictures at a heading that isn't safe.
 - **The stars are fair.** The first is earned just when the aerial is bolted within reach of all three transmitters, and the second when that also took no more turns than the weather allows. The third is earned just when all three delays are right, and the fourth when all three pins are.
-- **What's recorded is what you did.** A turn adds that turn, a link adds the turns that the game lacks, a note changes that relative's guess, asking counts a hint, and a bolt bolts the aerial. None of them does anything else, and after a bolt nothing changes, not even the count of hints.
-- **A link carries the game.** A game's turns, written as a link's list, read back and recorded in a new browser's diary, give the same moves and shouts. A list is read just when it's empty or every entry is one of 0, 15 and so on to 345, written just so. Putting the list in the address, and finding it and the roof there again, is only tested.
+- **What's recorded is what you did.** A turn adds that turn, a link adds the turns that the game lacks, a guess changes only that relative's guesses, asking counts a hint, and a bolt bolts the aerial. None of them does anything else, and after a bolt nothing changes, not even the count of hints.
+- **A link carries the turns.** On the same roof in a new browser, a link's list of turns gives the same moves and shouts as the game that it came from. A list is accepted just when it's empty or every entry is one of 0, 15 and so on to 345, written just so.
 - **A link only adds turns.** If a game isn't bolted, and the link begins with all of its turns, the game ends up at exactly the link's. Otherwise it doesn't change. No link changes a guess, or another roof's game.
-- **Each roof has its own game.** It starts with no turn, guess, hint or bolt. Recording on one leaves every other roof and weather alone. Playing a saved game's turns again never panics.
-- **A saved delay that the weather doesn't allow is no guess,** so no guess is more than the number of the wind's moves in the log. Reading a save whose delay isn't from 1 to 5 at all, and keeping the rest of that game, is only tested.
-- **Joining two tabs' saves keeps each game whole.** A roof gets the other tab's game just when that tab has changed it, and otherwise keeps its own. A roof is listed as lost just when that replaces an unsaved game with a different one. That the page joins the right saves after one fails is only tested.
-- **Bolting takes your yes.** The page records a bolt only after you've accepted a question. What the question says is only tested. This proof rests on Stet's experimental model of a page.
+- **Each roof has its own game.** It starts with no turn, guess, hint or bolt. Recording on one leaves every other roof and weather alone. Working out a saved game's shouts from its turns never crashes.
+- **A guessed delay is never longer than the weather allows.** A longer one in a save counts as no guess. If a saved delay isn't from 1 to 5 at all, keeping the rest of that game is only tested.
+- **After a failed save, two tabs' games are never mixed, but one can be lost.** If another tab has since saved any change to a roof, even a guess, its game replaces this tab's there. Every other roof keeps this tab's game. The roofs to warn you about are just those whose unsaved game was replaced by a different one.
+- **Bolting takes your yes.** The page asks for a bolt to be saved only after you've accepted a question. What the question says is only tested. This proof rests on Stet's experimental model of a page.
 
 ### Where the proofs stop
 
-- No proof says what a view draws, or that a control records the right entry on the right roof. The compiler does check the claims in app.stet: the page reaches the generator only through `sight.look`, which it reaches only through saves.stet. It saves only through `play.record` and `saves.save_again`, and only `ask_to_bolt` calls `play.bolt_at`.
-- saves.stet itself is only tested. No claim stops it from saving the wrong diary, or from looking at one of its own making, for a hint or anything else.
+- **The page around the rules is only tested.** That covers what it draws, which guesses it gives the rings, what each control or link records and on which roof, and writing and reading a link's address.
+- **So is saving,** in saves.stet. No proof stops that file from saving the wrong game or a bolt that nobody asked for, from mishandling a failed save, or from peeking at the answers. The claims in app.stet do prove that the rest of the page has no other way to get the answers or to save, and only one way to bolt.
+- **A game can be lost, with its shouts, hints and bolt.** That happens if it's unsaved when the page is closed or reloaded, if another tab's game replaces it, or if its save is damaged. The rules above hold within a game for as long as it's kept.
 - The reaches are shown on purpose, as the pins' arcs and the gold. With the number of winning headings, they hint at how far apart the transmitters are. The generator also never starts near a winning heading, puts two transmitters on one bearing, or gives all three relatives one delay.
 - The secret is kept from the screen, and not from someone who runs the page's code or bolts the same roof in another browser.
-- Hints are counted in a game, so they go with it if it's lost unsaved, or replaced by another tab's. Nor does a link carry the count to another browser. A tab that's still running the version from before the neighbor drops every roof's hints when it saves.
+- A tab that's still running the version from before the neighbor drops every roof's hints when it saves.
 - The browser's storage has no lock, so if two tabs save within a few milliseconds, one entry can be lost.
 
 ### Checked as it runs
