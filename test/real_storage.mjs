@@ -1,6 +1,7 @@
 #!/usr/bin/env node
 // Tries the built page on Chromium's own storage, since a page test's tabs never act at the same
-// moment. SITE is the built site's folder, and an argument sets the number of tries.
+// moment, and its full storage refuses even a write that needs no room. SITE is the built site's
+// folder, and an argument sets the number of tries at opening links together.
 import assert from "node:assert/strict"
 import { spawn } from "node:child_process"
 import { once } from "node:events"
@@ -60,6 +61,18 @@ async function until(what, isTrue) {
   }
 }
 
+// This runs in the page, and leaves room for just so many characters.
+function fillStorage(room) {
+  let size = 0
+  for (let step = 2 ** 23; step >= 1; step /= 2) {
+    try {
+      localStorage.setItem("filler", "x".repeat(size + step))
+      size += step
+    } catch {}
+  }
+  localStorage.setItem("filler", "x".repeat(size - room))
+}
+
 async function openBlankTab(browserContextId) {
   const { targetId } = await send("Target.createTarget", { url: "about:blank", browserContextId })
   const { sessionId } = await send("Target.attachToTarget", { targetId, flatten: true })
@@ -67,8 +80,18 @@ async function openBlankTab(browserContextId) {
     (await send("Runtime.evaluate", { expression, returnByValue: true }, sessionId)).result.value
   const texts = selector => run(`[...document.querySelectorAll("${selector}")].map(e => e.textContent)`)
   return {
+    run,
     moves: () => texts(".move:not(.early)"),
     warnings: async () => (await texts(".toast, .unsaved")).join(" "),
+    holds: text => run(`Object.values(localStorage).includes(${JSON.stringify(text)})`),
+    store: (key, text) => run(`localStorage.setItem("${key}", ${JSON.stringify(text)})`),
+    fill: room => run(`(${fillStorage})(${room})`),
+    makeRoom: () => run(`localStorage.removeItem("filler")`),
+    async hold() {
+      const count = (await this.moves()).length
+      await send("Input.dispatchKeyEvent", { type: "keyDown", key: "h", code: "KeyH" }, sessionId)
+      await until("the hold was taken", async () => (await this.moves()).length > count)
+    },
     async visit(query) {
       const url = `http://127.0.0.1:${server.address().port}/?${query}`
       await send("Page.navigate", { url }, sessionId)
@@ -107,7 +130,31 @@ async function openLinksTogether(weathers, delay, apart) {
   })
 }
 
+const breezyOne = "weather=breezy&roof=1"
+const damagedGame = `{"turns":[1,2,24],"is_bolted":false,"notes":{"gran":{},"dad":{},"pip":{}},"hints":[]}`
+
+async function holdBesideDamageWithNoRoom() {
+  await inNewBrowser(async openTab => {
+    const [tab, damaged] = [await openTab(), `{"roofs":{"calm-3":${damagedGame}}}`]
+    await tab.visit(breezyOne)
+    await tab.store("diary", damaged)
+    await tab.fill(0)
+    await tab.visit(breezyOne)
+    await tab.hold()
+    assert(await tab.holds(damaged), "the damaged text was erased")
+    assert.match(await tab.warnings(), /A saved game couldn't be read/)
+    assert.match(await tab.warnings(), /Not saved/)
+
+    await tab.makeRoom()
+    await until("it was saved", async () => !(await tab.warnings()).includes("Not saved"))
+    await tab.visit(breezyOne)
+    assert.deepEqual(await tab.moves(), ["1 hold"])
+    assert(await tab.holds(damaged), "the damaged text was erased once there was room")
+  })
+}
+
 try {
+  await holdBesideDamageWithNoRoom()
   for (let done = 0; done < tries; done++) {
     await openLinksTogether(["calm", "breezy"], 1500, 700)
     await openLinksTogether(["calm", "breezy"], 0, 0)
