@@ -153,8 +153,35 @@ async function holdBesideDamageWithNoRoom() {
   })
 }
 
+// This damages whichever key holds a roof's game, and then holds on breezy roof 1.
+async function holdAfterDamage(damagedRoof, damage, room) {
+  await inNewBrowser(async openTab => {
+    const tab = await openTab()
+    await tab.visit(`${damagedRoof}&turns=180,180,90`)
+    await until("the link was saved", () => tab.run("localStorage.length"))
+    const [[key, sound]] = await tab.run("Object.entries(localStorage)")
+    const damaged = damage(sound)
+    await tab.store(key, damaged)
+    await tab.fill(room)
+    await tab.visit(breezyOne)
+    await tab.hold()
+    assert(await tab.holds(damaged), `${damaged} was erased, with room for ${room} characters`)
+
+    const isWarned = (await tab.warnings()).includes("Not saved")
+    await tab.visit(breezyOne)
+    assert.deepEqual(await tab.moves(), isWarned ? [] : ["1 hold"])
+    assert(!isWarned || room < 1000, "there was room for both")
+  })
+}
+
 try {
   await holdBesideDamageWithNoRoom()
+  for (const roof of [breezyOne, "weather=calm&roof=3"]) {
+    for (const damage of [text => text.replace("12,6", "12,24"), text => text.slice(0, 30)]) {
+      for (const room of [0, 100, 1000]) await holdAfterDamage(roof, damage, room)
+    }
+  }
+
   for (let done = 0; done < tries; done++) {
     await openLinksTogether(["calm", "breezy"], 1500, 700)
     await openLinksTogether(["calm", "breezy"], 0, 0)
