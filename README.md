@@ -32,6 +32,10 @@ There are 9,999 roofs in each weather. The page opens on today's, and an address
 
 Each game is saved in the browser, and a bolted roof stays bolted. If a save fails, the game goes on, and the page shows "Not saved" for as long as anything on any roof is unsaved. It tries again with each move, and every ten seconds. Reloading or closing the page before then loses what's unsaved. If another tab has saved a game on the same roof meanwhile, that's the one that's kept, and the page says so until that's dismissed.
 
+Each roof is saved apart, so a save on one never costs another anything, however close together they come. **If two tabs save on the same roof at the same moment, one whole game wins,** and the other tab's entry is lost with no warning.
+
+A damaged game's text is never erased to make room. It stays where it is until you play that roof again, and is then copied to another key before the new game replaces it. If there's no room for the copy and the new game, the game goes on with "Not saved" until there is. A later damaged save on the same roof takes that copy's place. The one diary that earlier versions saved is still read, but never changed, so any damage there just stays.
+
 ### Game links
 
 From the first turn until the bolt, **Copy game link** copies the roof's link with your turns added, such as `?weather=breezy&roof=1&turns=180,180,90`. The list has the aerial's heading after each turn, so a hold repeats one. Copying changes nothing in the game.
@@ -62,7 +66,7 @@ The verdict also gives the first turn after which any heading was safe. It says 
 
 ### Proved
 
-All but the last of these are about the game's rules, in site/src/rules. That the page uses them properly is only tested, as the next section says.
+All but the last three of these are about the game's rules, in site/src/rules. That the page uses them properly is only tested, as the next section says.
 
 - **Every shout is truthful.** It compares the aerial's position before and after one move, made exactly as many turns ago as that relative is behind. It's "better" just when that move ended nearer their transmitter, and "worse" just when it ended further away. No turn changes a delay.
 - **Every neighborhood can be won.** Some heading always gives all three channels a watchable picture. Each roof has its weather's number of winning headings, starts on none of them, and has no delay longer than its weather allows.
@@ -82,28 +86,32 @@ All but the last of these are about the game's rules, in site/src/rules. That th
 - **Each roof has its own game.** It starts with no turn, guess, hint or bolt. Recording on one leaves every other roof and weather alone. Working out a saved game's shouts from its turns never crashes.
 - **A guessed delay is never longer than the weather allows.** A longer one in a save counts as no guess. If a saved delay isn't from 1 to 5 at all, keeping the rest of that game is only tested.
 - **After a failed save, two tabs' games are never mixed, but one can be lost.** If another tab has since saved any change to a roof, even a guess, its game replaces this tab's there. Every other roof keeps this tab's game. The roofs to warn you about are just those whose unsaved game was replaced by a different one.
-- **Bolting takes your yes.** The page asks for a bolt to be saved only after you've accepted a question. What the question says is only tested. This proof rests on Stet's experimental model of a page.
+- **Saving a roof's game writes no key that holds another roof's,** and nothing writes the diary that earlier versions saved. That the right roofs are saved is only tested.
+- **A save replaces damaged text only once that's been copied.** It first reads what's under its key, and if that can't be read as a game, it goes on only if the browser took the copy.
+- **Bolting takes your yes.** The page asks for a bolt to be saved only after you've accepted a question. What the question says is only tested.
+
+The last three rest on Stet's experimental model of a page.
 
 ### Where the proofs stop
 
 - **The page around the rules is only tested.** That covers what it draws, which guesses it gives the rings, what each control or link records and on which roof, and writing and reading a link's address.
-- **So is saving,** in saves.stet. No proof stops that file from saving the wrong game or a bolt that nobody asked for, from mishandling a failed save, or from peeking at the answers. The claims in app.stet do prove that the rest of the page has no other way to get the answers or to save, and only one way to bolt.
-- **A game can be lost, with its shouts, hints and bolt.** That happens if it's unsaved when the page is closed or reloaded, if another tab's game replaces it, or if its save is damaged. The rules above hold within a game for as long as it's kept.
+- **So is the rest of saving,** in saves.stet. No proof stops that file from saving the wrong game or a bolt that nobody asked for, from mishandling a failed save, or from peeking at the answers. The claims in app.stet do prove that the rest of the page has no other way to get the answers or to save, and only one way to bolt.
+- **A game can be lost, with its shouts, hints and bolt.** That happens if it's unsaved when the page is closed or reloaded, if another tab's game on the same roof replaces it, or if its save is damaged. The rules above hold within a game for as long as it's kept.
 - The reaches are shown on purpose, as the pins' arcs and the gold. With the number of winning headings, they hint at how far apart the transmitters are. The generator also never starts near a winning heading, puts two transmitters on one bearing, or gives all three relatives one delay.
 - The secret is kept from the screen, and not from someone who runs the page's code or bolts the same roof in another browser.
-- A tab that's still running the version from before the neighbor drops every roof's hints when it saves.
-- The browser's storage has no lock, so if two tabs save within a few milliseconds, one entry can be lost.
+- Earlier versions kept every game in one diary, and can't see what this one saves. What a tab that's still running one of them saves on a roof counts only until this version has saved there.
 
 ### Checked as it runs
 
 - The generator checks the winning headings and the start of each neighborhood that it draws, and draws again until one passes.
-- A save is checked as it's read. If one roof's game is damaged, that roof starts afresh. If the save can't be split into roofs, they all do. The damaged text stays in the browser's storage under another key, and the page says that a saved game couldn't be read, until that's dismissed. A misspelled name in a save may go unnoticed, and that field or roof is then read as if it had never been saved.
+- A save is checked as it's read. If one roof's game is damaged, that roof starts afresh. If an earlier version's diary can't be split into roofs, all that were saved only there do. The damaged text stays in the browser's storage, and the page says that a saved game couldn't be read, until that's dismissed. It says so at each opening until it has saved a game. A misspelled name in a save may go unnoticed, and that field or roof is then read as if it had never been saved.
 
 ### Only tested
 
 - **A roof never changes,** since a save or a link names it only by its weather and number. A test has digests of all 29,997 puzzles, which also shows that the generator finishes. It runs as native code, and `stet test --scripts` runs it as JavaScript too.
 - There's usually enough time. On the first 100 roofs in each weather, a simple program that sees only the shouts always finds every delay and transmitter, and on at least 90 it does so in time.
 - Games survive a reload, and saves from the first version still open. Tabs share them, and a tab that has missed another's save doesn't undo it. A damaged game costs no other roof its own.
+- Links for different roofs that load together all keep their turns, and damaged text outlasts a turn with storage full. `stet test --scripts` tries both on Chromium's own storage.
 - "Not saved" shows just when a reload would lose a turn, a guess, a hint or a bolt. Once there's room, an open page saves within a minute, and undoes nothing that another tab has saved.
 - No turn removes a shout, whichever saves fail, unless another tab's saved game has won that roof. Two tabs are compared with a plain model. The page says once which roof's unsaved game was replaced.
 - Copying a link changes no hint, aim or save. Opening one saves its turns, even if room comes only later, and takes them out of the address. The page says when a link couldn't be read, or a game was kept in its place.
@@ -129,7 +137,8 @@ All but the last of these are about the game's rules, in site/src/rules. That th
 | rules/sight.stet | All that the page is told about a game, and the proof that it keeps the secret |
 | rules/neighbor.stet, fits.stet, telling.stet | The hints, what the shouts prove, and the most telling heading |
 | rules/link.stet | The list of turns in a game's link, and the proof that it carries the game |
-| saves.stet | The diary that the browser keeps |
+| rules/shelf.stet | The keys in the browser's storage, and reading the games from them |
+| saves.stet | Saving, trying again, and hearing other tabs |
 | play.stet, replay.stet, address.stet | The page's state |
 | app.stet, keys.stet, views/ | The views, each with its style sheet, and the shortcuts |
 

@@ -21,6 +21,9 @@
 html, body { background: var(--night); color: var(--chalk) }
 dialog, .toast { background: var(--panel) }
 
+/* The notice of a failed save has a button that says "Dismiss", so it needs no × as well. */
+.toast:has(button:not([aria-label])) button[aria-label] { display: none }
+
 /* On the right, a toast would cover the log's newest rows. */
 @media (width > 70rem) {
   .toasts { --toasts-inset: auto auto 1rem 1.25rem }

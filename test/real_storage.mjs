@@ -63,14 +63,16 @@ async function until(what, isTrue) {
 
 // This runs in the page, and leaves room for just so many characters.
 function fillStorage(room) {
-  let size = 0
-  for (let step = 2 ** 23; step >= 1; step /= 2) {
+  const grow = (key, size) => {
     try {
-      localStorage.setItem("filler", "x".repeat(size + step))
-      size += step
+      localStorage.setItem(key, (localStorage.getItem(key) ?? "") + "x".repeat(size))
     } catch {}
   }
-  localStorage.setItem("filler", "x".repeat(size - room))
+
+  // Only a small filler is written more than once, since large writes are slow.
+  grow("filler", 2000)
+  for (let size = 2 ** 22; size >= 1; size /= 2) grow(size > 1024 ? `bulk-${size}` : "filler", size)
+  localStorage.setItem("filler", localStorage.getItem("filler").slice(room))
 }
 
 async function openBlankTab(browserContextId) {

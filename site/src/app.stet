@@ -28,7 +28,10 @@ claim before saves.record(_, entry) { entry is not :bolt or dialog.confirm retur
 claim never uses play.bolt_at except [controls.ask_to_bolt]
 
 // Nothing is saved except by recording an entry, or by trying a failed save again.
-claim never uses Storage.set except [play.record, saves.save_again]
+claim never uses Storage.set except [saves.save_waiting]
+
+// These two have claims about the keys that they write.
+claim never uses Storage.set except [saves.write_game, saves.note_damage]
 
 view Page() {
   <div class="page dark" on.keydown={keys.press(event)}>

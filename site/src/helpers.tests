@@ -97,3 +97,8 @@ pub fn game_link(tab: BrowserTab) -> Text {
   rest = copied.cut_text("://").1 else panic("it's a full link")
   "/{rest.cut('/').1 else ""}"
 }
+
+// Everything that's in the browser's storage, whatever its keys are.
+pub fn contents(tab: BrowserTab) -> Map<Text, Text?> {
+  Map.of(tab.stored_keys(:local), name => (name, tab.stored(:local, name)))
+}

@@ -1,7 +1,7 @@
 // Opening a game's link, from the address to the save.
 import test_tabs { BrowserTab, css, open_blank_tab, open_tab, wait }
 import ./helpers {
-  bolt, drawn_at, game_link, heard, hindsight, hint, open_roof, play_five_turns,
+  bolt, contents, drawn_at, game_link, heard, hindsight, hint, open_roof, play_five_turns,
   play_three_turns_and_guess, turn_to,
 }
 
@@ -52,9 +52,9 @@ test "a link to the very same turns changes nothing, and keeps the hint" {
   set_time_limit(120s)
   tab = open_roof()
   play_three_turns_and_guess(tab)
-  before = (hint(tab), tab.stored(:local, "diary"))
+  before = (hint(tab), contents(tab))
   tab.visit(three_turns)
-  expect (hint(tab), tab.stored(:local, "diary")) == before
+  expect (hint(tab), contents(tab)) == before
   expect tab.count(css(".toast")) == 0 and tab.address() == breezy_one
 }
 
@@ -95,7 +95,7 @@ test "a link that can't be read gives no turn, and says so until that's dismisse
   )
   tab = open_tab(if plain == "" { "/?turns={turns}" } else { "/?{plain}&turns={turns}" })
   wait(1m)
-  expect tab.is_visible(unreadable) and tab.stored(:local, "diary") is none
+  expect tab.is_visible(unreadable) and contents(tab).is_empty()
   tab.click("Dismiss")
   without = open_tab("/?{plain}").screen()
   expect tab.screen() == without
@@ -106,7 +106,7 @@ test "a link that can't be read gives no turn, and says so until that's dismisse
 test "an empty list of turns is the same as none" {
   plain = each(breezy_one, "/?weather=foggy")
   tab = open_tab("{plain}&turns=")
-  expect tab.stored(:local, "diary") is none and tab.screen() == open_tab(plain).screen()
+  expect contents(tab).is_empty() and tab.screen() == open_tab(plain).screen()
   tab.press("h")
   tab.visit("{plain}&turns=")
   expect moves(tab) == "1 hold" and tab.count(css(".toast")) == 0
@@ -125,13 +125,14 @@ test "a link drops no shout and undoes no bolt, and the page says that the game 
   saved = `{"roofs":{"breezy-1":{"turns":[12,12,6],"is_bolted":` + "{is_bolted}" + `}}}`
   tab = open_blank_tab()
   tab.store(:local, "diary", saved)
+  before = contents(tab)
   tab.visit("{breezy_one}&turns={turns}")
   wait(1m)
   reason = if is_bolted { "is already bolted" } else { "has turns that aren't in that link" }
   expect tab.is_visible("Your game on breezy roof 1 {reason}, so it was kept.")
   expect moves(tab) == "1 180°, 2 hold, 3 90°" and tab.count(css(".shout")) == 9
   expect tab.is_visible("Replay") == is_bolted
-  expect tab.stored(:local, "diary") == saved and tab.address() == breezy_one
+  expect contents(tab) == before and tab.address() == breezy_one
 }
 
 test "tabs that open links and take turns on one roof write the same log" {

@@ -135,7 +135,7 @@ test "whatever another tab did while the question was open, a yes gets a true an
   )
   tab = open_roof()
   tab.click("Bolt it at 300°")
-  tab.store(:local, "diary", `{"roofs":{"breezy-1":` + game + `}}`, is_heard: each(true, false))
+  tab.store(:local, "diary/breezy-1", game, is_heard: each(true, false))
   tab.click("Bolt it")
   expect tab.is_visible("Replay") == is_bolted
   expect tab.count(css(".toast"), showing: message) == if message == "" { 0 } else { 1 }
@@ -225,8 +225,7 @@ test "two tabs on different roofs don't write over each other's games" {
 fn open_stale_tab() -> BrowserTab {
   tab = open_roof()
   guesses = `{"gran":{},"dad":{"delay":2,"pin":9},"pip":{}}`
-  saved = `{"roofs":{"breezy-1":{"turns":[12],"notes":` + guesses + `}}}`
-  tab.store(:local, "diary", saved, is_heard: false)
+  tab.store(:local, "diary/breezy-1", `{"turns":[12],"notes":` + guesses + `}`, is_heard: false)
   tab
 }
 
@@ -276,7 +275,7 @@ test "a stale tab saves just what it would have, had it heard of the other tab's
   saved = [false, true].map(is_heard => {
     tab = open_tab("/?weather=breezy&roof=1", browser: "{is_heard}")
     tab.press("right")
-    tab.store(:local, "diary", `{"roofs":{"breezy-1":` + game + `}}`, is_heard: is_heard)
+    tab.store(:local, "diary/breezy-1", game, is_heard: is_heard)
     match control {
       :turn => tab.press("t")
       :hold => tab.press("h")
@@ -284,7 +283,7 @@ test "a stale tab saves just what it would have, had it heard of the other tab's
       :pin => pin(tab, "dad", 90)
     }
 
-    tab.stored(:local, "diary")
+    helpers.contents(tab)
   })
 
   expect saved[0] == saved[1]
@@ -294,8 +293,8 @@ test "a saved guess of 5 on a calm roof is no guess, and slides no shout out of 
   tab = open_tab("/?weather=calm&roof=1")
   for degrees in [180, 90] { turn_to(tab, degrees) }
   guess_delay(tab, "Gran", 3)
-  saved = tab.stored(:local, "diary") else panic("the game was saved")
-  tab.store(:local, "diary", saved.replace(`"delay":3`, `"delay":5`))
+  saved = tab.stored(:local, "diary/calm-1") else panic("the game was saved")
+  tab.store(:local, "diary/calm-1", saved.replace(`"delay":3`, `"delay":5`))
   tab.reload()
   expect tab.texts(css(".gran output")) == ["?"]
   expect tab.bounding_boxes(css(".gran .shout")).map(box => box.y)

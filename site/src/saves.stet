@@ -1,4 +1,5 @@
-// The diary that the browser keeps, which all of its tabs share.
+// The games that the browser keeps, which all of its tabs share.
+import json
 import storage
 import widgets/toasts
 import ./rules/awards { Award }
@@ -7,29 +8,30 @@ import ./rules/family { Trio }
 import ./rules/generator { Roof }
 import ./rules/neighbor { Hint }
 import ./rules/notes { Note }
-import ./rules/progress { Diary, Entry }
+import ./rules/progress { Diary, Entry, Progress }
+import ./rules/shelf { Shelf, damaged_key, game_key, known_damage_key }
 import ./rules/sight { Sight }
 
-const storage_key = "diary"
 const retry_time = 10s
 
-live diary = storage.slot(storage_key, Diary(), from_text: Diary.read)
-live other_tabs = storage.watch(storage_key, on.outside_change: check_for_damage())
+// What the browser held when this tab last read it.
+var stored = Shelf.read(stored_texts())
 
-// The text that the browser held when this tab last caught up.
-var caught_up_to: Text? = none
+// These roofs' games are still to be written. Until they are, this tab goes by its own diary.
+var waiting = List<Roof>()
+var own_diary = Diary()
 
-// The latest save that this tab has checked or written, so that it tells of any damage only once.
-var checked: Text? = none
+live diary = if @waiting.is_empty() { @stored.games } else { @own_diary }
+live other_tabs = storage.watch(shelf.old_key, on.outside_change: read_again())
 
 // A save can fail with nothing to lose, as when the only unsaved guess has been rubbed out again.
-pub live is_unsaved = @diary.has_failed and not @diary.value.has_same_games(games_in(@caught_up_to))
+pub live is_unsaved = @waiting.any(roof => @diary.progress(roof) != @stored.games.progress(roof))
 
-task check_on_opening { check_for_damage() }
+task check_on_opening { tell_of_damage() }
 
 // A browser doesn't say when it has room again, and a bolted game has no next move to save it.
 task keep_trying {
-  run while @diary.has_failed
+  run while not @waiting.is_empty()
 
   loop {
     await sleep(retry_time)
@@ -37,59 +39,118 @@ task keep_trying {
   }
 }
 
-pub fn look(roof: Roof) -> Sight { sight.look(@diary.value, roof) }
+// Only a toast with a button can be taken back, which happens when this task stops.
+task tell_of_failure {
+  run while not @waiting.is_empty()
 
-pub fn notes_on(roof: Roof) -> Trio<Note> { @diary.value.notes(roof) }
-
-pub fn awards_on(roof: Roof) -> List<Award> { awards.earned_on(@diary.value, roof) }
-
-pub fn hint_on(roof: Roof) -> Hint? { neighbor.hint_on(@diary.value, roof) }
-
-pub fn hint_count_on(roof: Roof) -> Int { @diary.value.progress(roof).hint_count() }
-
-pub fn is_behind(roof: Roof, linked: [Heading]) -> Bool {
-  @diary.value.progress(roof).is_behind(linked)
+  message = "Your changes couldn't be saved on this device."
+  _ = await toasts.show_with_button(message, "Dismiss", kind: :error, duration: 0s)
 }
 
+pub fn look(roof: Roof) -> Sight { sight.look(@diary, roof) }
+
+pub fn notes_on(roof: Roof) -> Trio<Note> { @diary.notes(roof) }
+
+pub fn awards_on(roof: Roof) -> List<Award> { awards.earned_on(@diary, roof) }
+
+pub fn hint_on(roof: Roof) -> Hint? { neighbor.hint_on(@diary, roof) }
+
+pub fn hint_count_on(roof: Roof) -> Int { @diary.progress(roof).hint_count() }
+
+pub fn is_behind(roof: Roof, linked: [Heading]) -> Bool { @diary.progress(roof).is_behind(linked) }
+
 pub fn record(roof: Roof, entry: Entry) {
-  catch_up()
-  @diary.change(it => it.record(roof, entry))
-  @checked = stored()
+  read_again()
+  var changed = copy @diary
+  changed.record(roof, entry)
+  if changed.progress(roof) != @diary.progress(roof) {
+    @own_diary = changed
+    if not @waiting.has(roof) { @waiting.push(roof) }
+  }
+
+  save_waiting()
 }
 
 // An entry that builds on the game so far needs the latest save, which this tab may not have heard
 // of yet.
 pub fn catch_up() {
-  check_for_damage()
-  if @diary.has_failed { save_again() } else { @diary.read_again() }
-  @caught_up_to = stored()
+  read_again()
+  save_waiting()
 }
 
-fn stored() -> Text? { Storage.get(:local, storage_key) }
-
-fn games_in(saved: Text?) -> Diary { Diary.read(saved else "") else Diary() }
-
-fn check_for_damage() {
-  saved = stored()
-  if saved != @checked and saved is some(text) and progress.is_damaged(text) {
-    warn("A saved game couldn't be read.")
+fn stored_texts() -> Map<Text, Text> {
+  var found = Map<Text, Text>()
+  for key in Storage.keys(:local) {
+    if not shelf.holds_games(key) { continue }
+    found[key] = Storage.get(:local, key) else continue
   }
 
-  @checked = saved
+  found
 }
 
-// After a failed save, a slot neither takes in another tab's saves nor writes over them. It would
-// never save again, unless the two were joined.
-fn save_again() {
-  (earlier, later) = (games_in(@caught_up_to), games_in(stored()))
-  for name in @diary.value.unsaved_losses(earlier, later) {
+fn read_again() {
+  latest = stored_texts()
+  if latest == @stored.texts { return }
+  earlier = copy @stored
+  @stored = Shelf.read(latest)
+  if @stored.damage.any((key, text) => earlier.damage.get(key) != text) { tell_of_damage() }
+  give_way(earlier.games, @stored.games)
+}
+
+// Another tab's saved game wins over an unsaved one on the same roof.
+fn give_way(earlier: Diary, later: Diary) {
+  if @waiting.is_empty() { return }
+  for name in @own_diary.unsaved_losses(earlier, later) {
     warn("Another tab's game replaced your unsaved one on {progress.key_in_words(name)}.")
   }
 
-  var joined = copy @diary.value
-  joined.take_changes(earlier, later)
-  @diary.set(joined)
-  @checked = stored()
+  @own_diary.take_changes(earlier, later)
+  @waiting.retain(roof => not later.has_changed(earlier, roof))
+}
+
+fn save_waiting() {
+  for roof in copy @waiting {
+    game = json.encode(@own_diary.progress(roof))
+    if not write_game(roof, game) { continue }
+    @stored.put(game_key(roof), game)
+    @waiting.retain(other => other != roof)
+    note_damage()
+  }
+}
+
+fn write_game(roof: Roof, game: Str) -> Bool {
+  // A save writes only its own roof's keys.
+  claim before Storage.set(_, key, _) { key == game_key(roof) or key == damaged_key(roof) }
+
+  // It looks at what it's about to replace, and replaces damaged text only once that's been copied.
+  claim before Storage.set(_, key, _) {
+    if key == game_key(roof) {
+      last Storage.get(:local, key) returned found
+        and if found is some(text) and Progress.read(text) is none {
+          Storage.set(:local, damaged_key(roof), found) returned true
+        }
+    }
+  }
+
+  if Storage.get(:local, game_key(roof)) is some(text) and Progress.read(text) is none {
+    if not Storage.set(:local, damaged_key(roof), text) { return false }
+  }
+
+  Storage.set(:local, game_key(roof), game)
+}
+
+// Damaged text on another roof can't be cleared away, since another tab may be saving there. This
+// stops it from being news each time that the page opens. If there's no room, it just stays news.
+fn note_damage() {
+  claim before Storage.set(_, key, _) { key == known_damage_key }
+
+  _ = Storage.set(:local, known_damage_key, @stored.damage_digest())
+}
+
+fn tell_of_damage() {
+  if @stored.damage_digest() is some(digest) and Storage.get(:local, known_damage_key) != digest {
+    warn("A saved game couldn't be read.")
+  }
 }
 
 // A warning stays until it's dismissed, since the player may be looking at another tab.

@@ -1,6 +1,6 @@
 import random
 import test_tabs { BrowserTab, css, open_blank_tab, open_tab, wait }
-import ./helpers { open_roof, turn_to }
+import ./helpers { contents, open_roof, turn_to }
 
 with test_tabs
 
@@ -15,6 +15,39 @@ test "a damaged game on one roof costs no other roof its game" {
 
   // The damaged game is set aside, and not erased.
   expect tab.stored_keys(:local).any(name => tab.stored(:local, name) == saved)
+}
+
+test "an older save keeps its turns, guesses and hints beside a link, and can be played on" {
+  set_time_limit(120s)
+  tab = open_blank_tab()
+  guesses = `"notes":{"gran":{"pin":13},"dad":{"delay":2},"pip":{}}`
+  game = `{"turns":[12,12,6],"is_bolted":false,` + guesses + `,"hints":[3]}`
+  tab.store(:local, "diary", `{"roofs":{"breezy-1":` + game + `}}`)
+  tab.visit("/?weather=calm&roof=1&turns=180,180,90")
+  tab.visit("/?weather=breezy&roof=1")
+  expect tab.texts(css(".move:not(.early)")) == ["1 180°", "2 hold", "3 90°"]
+  expect helpers.drawn_at(tab, ".gran .mast") == [195] and tab.texts(css(".dad output")) == ["2"]
+  expect helpers.hint(tab)[3] == "Try 300°."
+  turn_to(tab, 210)
+  helpers.bolt(tab)
+  tab.reload()
+  expect tab.is_visible("Bolted at 210° after 4 turns.") and tab.is_visible("You had 1 hint.")
+  tab.click("Calm")
+  expect tab.texts(css(".move:not(.early)")) == ["1 180°", "2 hold", "3 90°"]
+}
+
+test "a roof's damaged text stays until a later one on that same roof takes its place" {
+  tab = open_roof()
+  for (weather, text) in [("breezy", "first"), ("gale", "second"), ("gale", "third")] {
+    tab.store(:local, "diary/{weather}-1", text)
+    tab.visit("/?weather={weather}&roof=1")
+    tab.press("h")
+  }
+
+  expect tab.stored(:local, "damaged/breezy-1") == "first"
+  expect tab.stored(:local, "damaged/gale-1") == "third"
+  tab.reload()
+  expect tab.texts(css(".move:not(.early)")) == ["1 hold"] and tab.count(css(".toast")) == 0
 }
 
 test "a tab whose save failed goes back to saving, even if another tab has saved since" {
@@ -211,6 +244,24 @@ test "saving again without a move undoes nothing that another tab has saved" {
   expect second.texts(css(".notebook")) == log and first.is_visible("Replay") == (weather == "gale")
 }
 
+const failure_message = "Your changes couldn't be saved on this device."
+
+test "the notice of a failed save comes once, and stays until it's dismissed or the save works" {
+  set_time_limit(120s)
+  tab = open_roof()
+  for is_dismissed in [false, true, false] {
+    tab.set_storage_full(true)
+    tab.press("h")
+    if is_dismissed { tab.click("Dismiss") }
+    tab.press("h")
+    wait(1m)
+    expect tab.count(css(".toast"), showing: failure_message) == if is_dismissed { 0 } else { 1 }
+    tab.set_storage_full(false)
+    wait(10s)
+    expect tab.count(css(".toast")) == 0
+  }
+}
+
 const replaced_message = "Another tab's game replaced your unsaved one on breezy roof 1."
 
 test "another tab's turn replaces an unsaved hint, and the page says so" {
@@ -231,22 +282,23 @@ test "another tab's turn replaces an unsaved hint, and the page says so" {
 
 test "the page says once that a game was replaced, and only if something unsaved was lost" {
   set_time_limit(120s)
-  (roofs, messages) = each(
-    (`{"breezy-1":{"turns":[14]}}`, 1),
-    (`{"breezy-1":{}}`, 1),
-    (`{"breezy-1":{"turns":[20]}}`, 0),
-    (`{"gale-1":{"turns":[14]}}`, 0),
+  (key, game, messages) = each(
+    ("diary/breezy-1", `{"turns":[14]}`, 1),
+    ("diary/breezy-1", `{}`, 1),
+    ("diary/breezy-1", `{"turns":[20]}`, 0),
+    ("diary/gale-1", `{"turns":[14]}`, 0),
+    ("diary", `{"roofs":{"breezy-1":{"turns":[14]}}}`, 1),
   )
   tab = open_roof()
   tab.set_storage_full(true)
   tab.press("h")
   tab.click("Gale")
   tab.set_storage_full(false)
-  tab.store(:local, "diary", `{"roofs":` + roofs + `}`)
+  tab.store(:local, key, game)
   tab.set_storage_full(each(true, false))
   if each(true, false) { tab.press("h") }
   wait(1m)
-  expect tab.count(css(".toast")) == messages
+  expect tab.count(css(".toast")) - tab.count(css(".toast"), showing: failure_message) == messages
   expect tab.is_visible(replaced_message) == (messages == 1)
 }
 
@@ -260,7 +312,7 @@ test "the page says that a game is damaged, until it has saved without it" {
   tab.click("Hold it")
   tab.reload()
   expect not tab.is_visible(damage_message) and tab.count(css(".move:not(.early)")) == 2
-  tab.store(:local, "diary", `{"roofs":{"bree`)
+  tab.store(:local, "diary/breezy-1", `{"turns":[21,2`)
   tab.reload()
   expect tab.is_visible(damage_message) and tab.count(css(".move:not(.early)")) == 0
 }
@@ -269,12 +321,15 @@ type Occasion = opening | hearing | next_move | saving_again
 
 test "the page tells of damage once, however it finds it, and never of a sound save" {
   set_time_limit(120s)
-  (saved, messages) = each(
-    (`{"roofs":{"calm-3":{"turns":[24]}}}`, 1),
-    (`{"roofs":{"bree`, 1),
-    ("", 1),
-    (`{"roofs":{"calm-3":{"turns":[23]}}}`, 0),
-    (`{"roofs":{"calm-3":{"notes":{"gran":{"delay":9},"dad":{},"pip":{}}}}}`, 0),
+  (key, saved, messages) = each(
+    ("diary", `{"roofs":{"calm-3":{"turns":[24]}}}`, 1),
+    ("diary", `{"roofs":{"bree`, 1),
+    ("diary", "", 1),
+    ("diary", `{"roofs":{"calm-3":{"turns":[23]}}}`, 0),
+    ("diary", `{"roofs":{"calm-3":{"notes":{"gran":{"delay":9},"dad":{},"pip":{}}}}}`, 0),
+    ("diary/calm-3", `{"turns":[24]}`, 1),
+    ("diary/breezy-1", "", 1),
+    ("diary/calm-3", `{"notes":{"gran":{"delay":9},"dad":{},"pip":{}}}`, 0),
   )
   occasion: Occasion = each(:opening, :hearing, :next_move, :saving_again)
 
@@ -282,7 +337,7 @@ test "the page tells of damage once, however it finds it, and never of a sound s
   tab.set_storage_full(occasion == :saving_again)
   tab.press("h")
   tab.set_storage_full(false)
-  tab.store(:local, "diary", saved, is_heard: occasion == :hearing)
+  tab.store(:local, key, saved, is_heard: occasion == :hearing)
   tab.set_storage_full(true)
   match occasion {
     :opening => tab.reload()
@@ -304,16 +359,11 @@ test "an empty storage isn't damaged, and the same damage is news again after a 
   tab = open_roof()
   for _ in 0..2 {
     expect not tab.is_visible(damage_message)
-    tab.store(:local, "diary", "null")
+    tab.store(:local, "diary/breezy-1", "null")
     expect tab.is_visible(damage_message)
     tab.click("Dismiss")
     tab.press("h")
   }
-}
-
-// Everything that's in the browser's storage, whatever its keys are.
-fn contents(tab: BrowserTab) -> Map<Text, Text?> {
-  Map.of(tab.stored_keys(:local), name => (name, tab.stored(:local, name)))
 }
 
 type Deed = open | turn | guess | hint | bolt | link | retry

@@ -147,7 +147,7 @@ fn LooseNote.checked(self) -> Note {
   Note { delay: if whole is some(turns) { Delay.of(turns) } else { none }, pin: @pin }
 }
 
-fn Progress.read(saved: Str) -> Progress? {
+pub fn Progress.read(saved: Str) -> Progress? {
   if json.try_decode<Progress>(saved) is some(sound) { return sound }
   LooseProgress { turns, is_bolted, notes, hints } = try json.try_decode<LooseProgress>(saved)
   if not hints.all(turn => 0 <= turn <= turns.size) { return none }
@@ -172,13 +172,31 @@ pub fn Diary.read(saved: Str) -> Diary? {
   diary
 }
 
+// Puts a save of one game in place of any that's here. If it's damaged, that roof starts afresh and
+// this gives false.
+pub fn Diary.read_game(edit self, name: Str, saved: Str) -> Bool {
+  claim result == (Progress.read(saved) is not none)
+  claim @saved_as(name) == (Progress.read(saved) else Progress {})
+  claim every other: Text {
+    if other != name { identical(@saved_as(other), (old self).saved_as(other)) }
+  }
+
+  if Progress.read(saved) is some(game) {
+    @roofs[name] = game
+    return true
+  }
+
+  _ = @roofs.swap_remove(name)
+  false
+}
+
 // Says whether `Diary.read` has to leave out any of a save's games.
 pub fn is_damaged(saved: Str) -> Bool {
   unread = json.try_decode<UnreadDiary>(saved) else return true
   unread.roofs.any((_, written) => Progress.read(written.text()) is none)
 }
 
-fn key(roof: Roof) -> Text { "{roof.weather.name}-{roof.number}" }
+pub fn key(roof: Roof) -> Text { "{roof.weather.name}-{roof.number}" }
 
 pub fn key_in_words(name: Str) -> Text { name.replace("-", " roof ") }
 
@@ -220,6 +238,11 @@ pub fn Diary.record(edit self, roof: Roof, entry: Entry) {
   }
 
   @roofs.get_or_insert(key(roof), Progress {}).record(entry)
+}
+
+// Says whether a roof's game has been saved anew since an earlier save.
+pub fn Diary.has_changed(self, earlier: Diary, roof: Roof) -> Bool {
+  @roofs.get(key(roof)) is some(game) and earlier.roofs.get(key(roof)) != game
 }
 
 // Takes the games that have changed from one save to a later one, and keeps its own on other roofs.

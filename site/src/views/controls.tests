@@ -1,5 +1,5 @@
 import test_tabs { css, open_tab }
-import ../helpers { open_roof }
+import ../helpers { contents, open_roof }
 
 with test_tabs
 
@@ -20,5 +20,5 @@ test "on every button under the dial, a double click records just what a click d
   button = css("{row}:nth-of-type({each(1..=tabs[0].count(css(row)))})")
   tabs[0].click(button)
   tabs[1].double_click(button)
-  expect tabs[1].stored(:local, "diary") == tabs[0].stored(:local, "diary")
+  expect contents(tabs[1]) == contents(tabs[0])
 }

@@ -1,6 +1,6 @@
 import test_tabs { BrowserTab, css, open_tab }
 import ../helpers {
-  aim, ask, bolt, drawn_at, follow, guess_delay, hindsight, hint, open_roof, pin, turn_to,
+  aim, ask, bolt, contents, drawn_at, follow, guess_delay, hindsight, hint, open_roof, pin, turn_to,
 }
 
 with test_tabs
@@ -41,9 +41,9 @@ test "N aims but doesn't turn, and the hint stays in every tab until the next tu
   expect hint(first).is_empty() and hint(second).is_empty()
   bolt(first)
   expect hindsight(first) == "No heading was safe yet. You had 1 hint."
-  before = (first.screen(), first.stored(:local, "diary"))
+  before = (first.screen(), contents(first))
   first.press("n")
-  expect (first.screen(), first.stored(:local, "diary")) == before
+  expect (first.screen(), contents(first)) == before
 }
 
 test "he ignores the player's guesses, and leaves them alone" {
@@ -89,9 +89,9 @@ test "a stale tab asks about the saved game, and not at all if that's bolted" {
     (`{"turns":[12],"hints":[0],"is_bolted":true}`, "", "[0]"),
   )
   tab = open_roof()
-  tab.store(:local, "diary", `{"roofs":{"breezy-1":` + game + `}}`, is_heard: false)
+  tab.store(:local, "diary/breezy-1", game, is_heard: false)
   expect (ask(tab).last() else "") == advice
-  expect (tab.stored(:local, "diary") else "").contains(`"hints":` + hints)
+  expect (tab.stored(:local, "diary/breezy-1") else "").contains(`"hints":` + hints)
 }
 
 test "a hint on today's roof puts that roof in the address" {

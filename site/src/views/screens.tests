@@ -76,7 +76,7 @@ test "each relative's last word goes by their own picture" {
 test "a game that's played afresh after its save was cleared isn't held at the replay's place" {
   tab = finished_game()
   tab.type("Moment", "0")
-  tab.store(:local, "diary", none)
+  tab.store(:local, "diary/breezy-1", none)
   helpers.turn_to(tab, 330)
   expect drawn_at(tab, ".dial .aerial") == [330]
 }

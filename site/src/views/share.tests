@@ -1,5 +1,5 @@
 import test_tabs { css, open_tab }
-import ../helpers { aim, bolt, game_link, hint, open_roof, play_three_turns_and_guess }
+import ../helpers { aim, bolt, contents, game_link, hint, open_roof, play_three_turns_and_guess }
 
 with test_tabs
 
@@ -8,11 +8,11 @@ test "the link has the turns and nothing else, and copying it changes nothing" {
   expect not tab.is_visible("Copy game link")
   play_three_turns_and_guess(tab)
   expect aim(tab) == "300" and hint(tab)[3] == "Try 300°."
-  before = (hint(tab), aim(tab), tab.stored(:local, "diary"), tab.address())
+  before = (hint(tab), aim(tab), contents(tab), tab.address())
   copied = game_link(tab)
   expect copied == "/?weather=breezy&roof=1&turns=180,180,90"
   expect tab.is_visible("Copied, with a link to this game.")
-  expect (hint(tab), aim(tab), tab.stored(:local, "diary"), tab.address()) == before
+  expect (hint(tab), aim(tab), contents(tab), tab.address()) == before
 }
 
 test "the button is there from the first turn until the bolt" {
