@@ -1,7 +1,11 @@
 // What's on the screen in windows of different sizes.
-import test_tabs { BoundingBox, BrowserTab, css, open_blank_tab }
+import test_tabs { BoundingBox, BrowserTab, css, open_blank_tab, wait }
+import ./helpers
 
 with test_tabs
+
+// README.md promises these.
+const promised_sizes = [(390, 664), (844, 340), (1024, 550), (1280, 800)]
 
 data Screen { tab: BrowserTab, width: F64, height: F64 }
 
@@ -39,4 +43,54 @@ test "a short window shows the shouts, the hint, the dial and its buttons, and s
   expect screen.boxes(".controls button") == buttons
   tab.click("Dad is further behind")
   expect tab.texts(css(".dad output")) == ["1"]
+}
+
+test "no turn of a game needs scrolling or moves a button, in windows short and tall" {
+  set_time_limit(120s)
+  others = [(667, 375), (932, 400), (800, 600), (1024, 640), (1280, 550), (768, 1024)]
+  screen = blank_screen(each(promised_sizes[..] + others))
+  tab = screen.tab
+
+  // A calm roof has the longest advice, and a gale the longest hints.
+  tab.visit(each("/?weather=calm&roof=9999", "/?weather=gale&roof=6"))
+  buttons = screen.boxes(".controls button")
+  tab.press("h")
+  loop {
+    expect screen.shows(".bubble, .coach h2, .words p, .dial, .controls button", 12)
+    tab.press("n")
+    expect screen.shows(".bubble, .coach h2, .hint, .dial, .controls button", 12)
+    expect screen.boxes(".controls button") == buttons
+    advice = helpers.hint(tab)[3]
+    if advice == "Bolt it here." { break }
+    tab.press(if advice == "Hold it." { "h" } else { "t" })
+  }
+
+  expect not tab.overflows_horizontally(css("html"))
+}
+
+// Scrolls down the page, and says whether each match was wholly on the screen at some point.
+fn Screen.scrolls_past(self, selector: Str) -> Bool {
+  var is_seen = @boxes(selector).map(_ => false)
+  @tab.scroll_by(css("main"), 0.0, -5000.0)
+  for _ in 0..25 {
+    wait(1s)
+    for place, box in @boxes(selector) {
+      if box.y >= 0.0 and box.y + box.height <= @height { is_seen[place] = true }
+    }
+
+    if not is_seen.has(false) { return true }
+    @tab.scroll_by(css("main"), 0.0, @height / 3.0)
+  }
+
+  false
+}
+
+test "in a short window, the whole log and all that follows the bolt can be scrolled to" {
+  set_time_limit(120s)
+  screen = blank_screen(each((844, 340), (1024, 550)))
+  screen.tab.visit("/?weather=gale&roof=6&turns={List.filled(10, "0,180").join(",")}")
+  expect screen.scrolls_past(".guesses, .move, .shout")
+  helpers.bolt(screen.tab)
+  expect screen.scrolls_past(".verdict, .dial, .transport, .next, .cabinet, .frame, .move")
+  expect not screen.tab.overflows_horizontally(css("html"))
 }
