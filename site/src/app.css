@@ -28,3 +28,23 @@ main.bolted { grid-template-columns: minmax(0, 6fr) minmax(0, 5fr) 22rem; gap: 1
   /* The replay's slider comes between the dial and the screens, since it moves both. */
   .bolted .rooftop { order: -1 }
 }
+
+/* Something that's taller than the window would stick with part of it out of reach. */
+@media (height < 38rem) {
+  .bolted .rooftop { position: static }
+}
+
+/* In a short window, such as a phone held sideways, the dial stays on the left while the rest scrolls. */
+@media (40rem <= width <= 70rem) and (height < 42rem) {
+  .page { padding-inline: 0.6rem }
+
+  main:not(.bolted) {
+    grid-template: none / min(100svh - 3.25rem, 100vw - 24.5rem) minmax(0, 29rem);
+    gap: 0.3rem 1.5rem;
+    justify-content: center;
+
+    .rooftop { display: contents }
+    > :global(*), .rooftop > :global(*) { grid-column: 2 }
+    .rooftop > :global(.dial) { position: sticky; top: 0.25rem; grid-area: 1 / 1 / span 5; width: 100% }
+  }
+}

@@ -47,7 +47,7 @@ test "a short window shows the shouts, the hint, the dial and its buttons, and s
 
 test "no turn of a game needs scrolling or moves a button, in windows short and tall" {
   set_time_limit(120s)
-  others = [(667, 375), (932, 400), (800, 600), (1024, 640), (1280, 550), (768, 1024)]
+  others = [(667, 375), (932, 400), (800, 600), (800, 680), (1280, 550), (768, 1024)]
   screen = blank_screen(each(promised_sizes[..] + others))
   tab = screen.tab
 

@@ -6,7 +6,7 @@ h2 { margin: 0 0 0.2rem; font: italic 700 1.3rem var(--font-heading) }
 p { margin: 0; color: var(--haze); text-wrap: balance }
 .displaced { font-size: 0.85rem; line-height: 1.25; text-align: center }
 
-@media (max-width: 44rem) {
+@media (max-width: 44rem), (40rem <= width <= 70rem) and (height < 42rem) {
   h2 { font-size: 1.15rem }
   .words { font-size: 0.9rem; line-height: 1.3 }
 }

@@ -1,6 +1,6 @@
 .dial {
   position: relative;
-  width: min(100%, max(21rem, 100dvh - var(--around-dial)));
+  width: min(100%, max(clamp(15rem, 100dvh - 17rem, 21rem), 100dvh - var(--around-dial)));
   margin-inline: auto;
   user-select: none;
 }

@@ -76,9 +76,16 @@ p { position: absolute; margin: 0 }
 }
 
 /* On a phone the roof joins them, so that a turn needs no scrolling. */
-@media (max-width: 44rem) {
+@media (max-width: 44rem), (40rem <= width <= 70rem) and (height < 42rem) {
   .house { display: grid; grid-template-columns: minmax(0, 1fr) minmax(0, 2fr); border-radius: 8px }
   .rooms { gap: 0.2rem; padding: 0.2rem }
   .who { top: 0; right: 0.25rem }
   .bubble { bottom: 0.15rem; left: 10%; padding: 0 0.5em; font-size: 0.9rem }
+}
+
+/* In a short window they get only the height that a turn can spare. */
+@media (40rem <= width <= 70rem) and (height < 42rem) {
+  .house { max-width: none; height: clamp(3.5rem, 100svh - 15.75rem, 6.5rem) }
+  .house, .rooms { grid-template-rows: minmax(0, 1fr) }
+  svg { height: 100%; aspect-ratio: auto }
 }

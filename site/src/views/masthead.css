@@ -9,7 +9,7 @@ nav a:hover { color: var(--chalk) }
 nav a[aria-current] { background: var(--line); color: var(--chalk) }
 nav small { color: var(--gold) }
 
-@media (max-width: 44rem) {
+@media (max-width: 44rem), (40rem <= width <= 70rem) and (height < 42rem) {
   header { gap: 0 0.25rem; padding-block: 0.3rem }
   h1 { margin-right: auto; font-size: 1.35rem }
   .roof { margin: 0; font-size: 0.8rem }
@@ -18,4 +18,10 @@ nav small { color: var(--gold) }
   /* Only the icons show, and screen readers still get the words. */
   header > :global(button) { gap: 0; width: 2.5rem; height: 2.5rem; padding: 0; font-size: 0 }
   header > :global(button svg) { width: 1.25rem; height: 1.25rem }
+}
+
+@media (40rem <= width <= 70rem) and (height < 42rem) {
+  header { flex-wrap: nowrap; gap: 0.5rem; height: 3rem; padding-block: 0; white-space: nowrap }
+  h1, nav { margin-right: 0 }
+  .roof { margin-right: auto; line-height: 1.1; white-space: normal }
 }

@@ -33,6 +33,6 @@
   .scene { aspect-ratio: 360 / 192 }
 }
 
-@media (max-width: 44rem) {
+@media (max-width: 44rem), (40rem <= width <= 70rem) and (height < 42rem) {
   .scene { --aerial-width: 1.25px; height: 100%; aspect-ratio: auto }
 }

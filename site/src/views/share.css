@@ -12,6 +12,6 @@
 }
 
 /* A phone's dial is narrower than the controls, and this lines up with those. */
-@media (max-width: 44rem) {
+@media (width < 40rem), (width <= 44rem) and (height >= 42rem) {
   .share { right: calc(50% - min(14rem, 50vw - 0.6rem)) }
 }
