@@ -94,3 +94,15 @@ test "in a short window, the whole log and all that follows the bolt can be scro
   expect screen.scrolls_past(".verdict, .dial, .transport, .next, .cabinet, .frame, .move")
   expect not screen.tab.overflows_horizontally(css("html"))
 }
+
+test "in a narrow window, a gale's first hint moves no button, and Copy game link covers nothing" {
+  set_time_limit(120s)
+  screen = blank_screen((each(720, 360, 390, 705, 744, 768, 1280), 800))
+  screen.tab.visit("/?weather=gale&roof=6&turns=0")
+  buttons = screen.boxes("button")
+  lines = ["Gran", "Dad", "Pip"].map(who => "{who}: 1, 2, 3, 4 or 5 behind, 23 bearings")
+  expect helpers.ask(screen.tab) == lines + ["Try 30°."]
+  expect screen.boxes("button") == buttons
+  share = screen.tab.bounding_box("Copy game link")
+  expect not screen.boxes(".marking, .cell").any(part => part.overlaps(share))
+}
