@@ -106,3 +106,47 @@ test "in a narrow window, a gale's first hint moves no button, and Copy game lin
   share = screen.tab.bounding_box("Copy game link")
   expect not screen.boxes(".marking, .cell").any(part => part.overlaps(share))
 }
+
+// These are every so often from 360 up, and on both sides of each width where the layout changes.
+const widths = [360, 375, 430, 520, 639, 640, 704, 705, 736, 768, 900, 1120, 1121, 1200, 1920]
+
+fn encloses(outer: BoundingBox, inner: BoundingBox) -> Bool {
+  inner.x >= outer.x - 0.5
+    and inner.y >= outer.y - 0.5
+    and inner.x + inner.width <= outer.x + outer.width + 0.5
+    and inner.y + inner.height <= outer.y + outer.height + 0.5
+}
+
+test "at any size, a hint moves no button, and Copy game link covers nothing" {
+  set_time_limit(120s)
+  height = each(340, 550, 672, 1000)
+
+  // These have the longest hint, the longest advice, and the longest thing that he says.
+  game = each(
+    "weather=gale&roof=6&turns=0",
+    "weather=calm&roof=1&turns=90",
+    "weather=breezy&roof=1&turns=180,210,330,90,120",
+  )
+  screen = blank_screen((1280, height))
+  tab = screen.tab
+  tab.visit("/?{game}")
+  buttons = widths.map(width => {
+    tab.resize(width, height)
+    expect encloses(screen.boxes(".words")[0], screen.boxes(".words p")[0])
+    screen.boxes("button, select")
+  })
+
+  tab.press("n")
+  for place, width in widths {
+    tab.resize(width, height)
+    tab.scroll_by(css("h1"), 0.0, -5000.0)
+    wait(1s)
+    expect screen.boxes("button, select") == buttons[place]
+    expect screen.boxes(".hint, .hint li, .hint p")
+      .all(line => encloses(screen.boxes(".words")[0], line))
+    expect not tab.overflows_horizontally(css("html, .hint, .hint li"))
+    share = tab.bounding_box("Copy game link")
+    covered = ".marking, .cell, .coach, .controls, .notebook, .house"
+    expect not screen.boxes(covered).any(part => part.overlaps(share))
+  }
+}
