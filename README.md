@@ -125,6 +125,7 @@ The last three rest on Stet's experimental model of a page.
 - At 390 by 664, the newest three shouts, any hint, the dial and its buttons are on the screen without scrolling, though a warning covers the buttons until it's dismissed, and "Copied" does for five seconds. After the bolt, so are the verdict, the dial and the replay's controls.
 - At 844 by 340 and 1024 by 550, the dial has a column to itself. The newest three shouts, any hint, the dial and its buttons are on the screen without scrolling, after any number of turns. The log, and everything that follows the bolt, can be scrolled to.
 - At 1280 by 800 and 390 by 664, **Copy game link** is in view, in a corner of the dial, and moves nothing when it appears.
+- At any width from 360 up, that button covers no part of the dial or its labels, and a hint moves no button, not even the log's. Tests try 15 widths at four heights.
 - The neighbor answers after 500 turns. His speed was only measured by hand, in Chromium: about 0.2 s there, and on a gale's first turn, which has the most fits.
 - The replay's rings go by the turn on show.
 - Buttons can be read, a notice's too. `stet test --scripts` measures their contrast in pictures of the page, which needs Python 3.

@@ -20,8 +20,13 @@ main.bolted { grid-template-columns: minmax(0, 6fr) minmax(0, 5fr) 22rem; gap: 1
   .rooftop { grid-area: 1 / 1 / span 2 }
 }
 
-@media (max-width: 44rem) {
+/* The log gives way here, so that the dial and a hint have as much room as on a phone. */
+@media (max-width: 48rem) {
   .page { padding-inline: 0.6rem }
+  main { grid-template-columns: minmax(21.25rem, 1fr) minmax(0, 23rem); column-gap: 0.6rem }
+}
+
+@media (max-width: 44rem) {
   main, main.bolted { grid-template: none / minmax(0, 1fr); gap: 0.4rem }
   .rooftop { position: static; grid-area: auto; gap: 0.3rem }
 

@@ -15,7 +15,9 @@ pub view Coach() {
 
 // A hint takes the advice's place, but only the advice warns of a guess that doesn't fit.
 pub view DisplacedAdvice() {
-  if play.hint is not none { <p class="displaced" role="status">{advice()}</p> }
+  <div class="displaced" role="status">
+    if play.hint is not none { <p>{advice()}</p> }
+  </div>
 }
 
 fn countdown(turns_left: Int) -> Text {

@@ -92,7 +92,7 @@ test "the advice goes on under the buttons while a hint has its place" {
   tab.press("n")
   guess_delay(tab, "Dad", 1)
   warning = "No transmitter could explain Dad's shouts"
-  expect tab.has_text(css(".displaced"), warning)
+  expect tab.has_text(css(".displaced p"), warning)
   tab.press("h")
-  expect says(tab, warning) and tab.count(css(".displaced")) == 0
+  expect says(tab, warning) and tab.count(css(".displaced p")) == 0
 }

@@ -43,9 +43,8 @@ test "the button is on the screen, moves nothing, and covers no marking or contr
   expect box.x + box.width <= F64(width) and box.y + box.height <= F64(height)
   expect not tab.bounding_boxes(css(".marking, .cell, .controls")).any(other => other.overlaps(box))
 
-  // Below a phone's promised width, a long hint wraps and moves the whole dial down.
   tab.press("n")
-  if width >= 390 { expect tab.bounding_box("Copy game link") == box }
+  expect tab.bounding_box("Copy game link") == box
 }
 
 test "How to play explains the button" {
