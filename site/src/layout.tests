@@ -150,3 +150,42 @@ test "at any size, a hint moves no button, and Copy game link covers nothing" {
     expect not screen.boxes(covered).any(part => part.overlaps(share))
   }
 }
+
+const notices = ".toast, #notices, .unsaved"
+const damage_message = "A saved game couldn't be read."
+const failure_message = "Your changes couldn't be saved on this device."
+
+test "Copied and a link's warning leave the buttons clear, and a hold leaves the warning" {
+  set_time_limit(120s)
+  screen = blank_screen(each(promised_sizes))
+  tab = screen.tab
+  tab.visit("/?weather=breezy&roof=1")
+  helpers.turn_to(tab, 180)
+  tab.click("Aim clockwise")
+  tab.click("Copy game link")
+  expect tab.is_visible("Copied, with a link to this game.") and tab.is_visible("Turn to 195°")
+  expect screen.shows("{notices}, .controls button", 7)
+
+  tab.visit("/?weather=breezy&roof=1&turns=90")
+  tab.click("Aim clockwise")
+  expect tab.is_visible("Turn to 195°") and screen.shows("{notices}, .controls button", 7)
+  tab.click("Hold it")
+  expect tab.texts(css(".move:not(.early)")) == ["1 180°", "2 hold"]
+  expect tab.has_text(css(".toast"), "has turns that aren't in that link")
+}
+
+test "on a phone, damage, a failed save and “Not saved” can all be read, and dismissed" {
+  screen = blank_screen((390, 664))
+  tab = screen.tab
+  tab.store(:local, "diary", `{"roofs":{"breezy-1":{"turns":[99]}}}`)
+  tab.visit("/?weather=breezy&roof=1")
+  tab.set_storage_full(true)
+  tab.press("n")
+  expect screen.shows(notices, 3) and tab.is_visible("Not saved")
+  for message in [failure_message, damage_message] {
+    expect tab.is_visible(message)
+    tab.click(css(".toast:first-of-type button:first-of-type"))
+    wait(1s)
+    expect not tab.is_visible(message)
+  }
+}
