@@ -189,3 +189,43 @@ test "on a phone, damage, a failed save and “Not saved” can all be read, and
     expect not tab.is_visible(message)
   }
 }
+
+type Cause = copying | bad_link | kept_game | damage | failed_save | replaced_game
+
+// The roof has the longest name, which makes the longest notices.
+const last_roof = "/?weather=breezy&roof=9999"
+
+fn open_with_notices(size: (Int, Int), causes: [Cause]) -> Screen {
+  screen = blank_screen(size)
+  tab = screen.tab
+  tab.visit("{last_roof}&turns=180")
+  if causes.has(:damage) { tab.store(:local, "diary", "damaged") }
+  if causes.has(:bad_link) { tab.visit("{last_roof}&turns=north") }
+  if causes.has(:kept_game) { tab.visit("{last_roof}&turns=90") }
+  if causes.has(:replaced_game) {
+    tab.set_storage_full(true)
+    tab.press("h")
+    tab.set_storage_full(false)
+    tab.store(:local, "diary/breezy-9999", `{"turns":[12,6]}`)
+  }
+
+  tab.set_storage_full(causes.has(:failed_save))
+  tab.press("n")
+  if causes.has(:copying) { tab.press_in("Copy game link", "enter") }
+  screen
+}
+
+test "no single notice covers a shout, the hint, the dial, its buttons or “Not saved”" {
+  set_time_limit(120s)
+  (size, cause) = (each(promised_sizes), each(Cause.all))
+  screen = open_with_notices(size, [cause])
+  count = if cause == :failed_save { 2 } else { 1 }
+  expect screen.shows("{notices}, .bubble, .hint, .dial, .controls button", count + 11)
+}
+
+test "when notices pile up, none hides another or “Not saved”" {
+  set_time_limit(120s)
+  causes: List<Cause> = [:copying, :kept_game, :damage, :failed_save, :replaced_game]
+  screen = open_with_notices(each(promised_sizes), causes)
+  expect screen.shows(notices, 6)
+}
