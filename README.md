@@ -122,8 +122,9 @@ The last three rest on Stet's experimental model of a page.
 - The page keeps the secret. Two pairs of roofs with the same shouts and different answers are played side by side, and read the same until they're bolted.
 - The advice stops telling you to wait for your first hold or move once the weather's longest delay has passed, whatever the real delays are.
 - At 1280 by 800, each turn leaves the newest row, the log's + and − and the dial in view, and earlier rows can be scrolled back to. A hint is in view with them, and moves no button. It takes the place of the general advice, which moves under the buttons.
-- At 390 by 664, the newest three shouts, any hint, the dial and its buttons are on the screen without scrolling, though a warning covers the buttons until it's dismissed, and "Copied" does for five seconds. After the bolt, so are the verdict, the dial and the replay's controls.
+- At 390 by 664, the newest three shouts, any hint, the dial and its buttons are on the screen without scrolling. After the bolt, so are the verdict, the dial and the replay's controls.
 - At 844 by 340 and 1024 by 550, the dial has a column to itself. The newest three shouts, any hint, the dial and its buttons are on the screen without scrolling, after any number of turns. The log, and everything that follows the bolt, can be scrolled to.
+- At all four sizes, a single notice leaves the shouts, the hint, the dial and its buttons uncovered. In all but the largest, it lies over the title and the choice of weather. Notices pile up in one list, so none hides another or "Not saved". Several can cover part of the game, and a list that's too tall for the window scrolls.
 - At 1280 by 800 and 390 by 664, **Copy game link** is in view, in a corner of the dial, and moves nothing when it appears.
 - At any width from 360 up, that button covers no part of the dial or its labels, and a hint moves no button, not even the log's. Tests try 15 widths at four heights.
 - The neighbor answers after 500 turns. His speed was only measured by hand, in Chromium: about 0.2 s there, and on a gale's first turn, which has the most fits.

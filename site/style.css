@@ -21,12 +21,25 @@
 html, body { background: var(--night); color: var(--chalk) }
 dialog, .toast { background: var(--panel) }
 
-/* The notice of a failed save has a button that says "Dismiss", so it needs no × as well. */
-.toast:has(button:not([aria-label])) button[aria-label] { display: none }
+/* The notice of a failed save has a button that says "Dismiss", and needs no other way to go. */
+.toast:has(button:not(.toast-dismiss)) :is(.toast-dismiss, kbd) { display: none }
 
-/* On the right, a toast would cover the log's newest rows. */
+/* A pile that's too tall for the window scrolls. */
+.toasts { overflow-y: auto }
+
+/* A toast keeps to the house's column. On the right, it would cover the log's newest rows. */
 @media (width > 70rem) {
-  .toasts { --toasts-inset: auto auto 1rem 1.25rem }
+  .toasts { --toasts-inset: auto auto 1rem 1.25rem; width: min(21rem, 26vw) }
+}
+
+/* In a smaller window, only the masthead can be spared. "Not saved" has its top left corner. */
+@media (width <= 70rem) {
+  .toasts { --toasts-inset: 0 0.6rem auto auto; width: fit-content; max-width: calc(100vw - 9rem) }
+  .toast { margin-top: 0.25rem; padding-block: 0.25rem; line-height: 1.25 }
+}
+
+@media (width < 40rem) {
+  .toasts { --toasts-inset: 1.25rem 0.6rem auto; width: auto; max-width: none }
 }
 
 /* Stet's notices have colors of their own. */
