@@ -221,14 +221,6 @@ pub fn Diary.notes(self, roof: Roof) -> Trio<Note> {
   notes
 }
 
-// A roof that's missing from one diary matches a blank game in the other.
-pub fn Diary.has_same_games(self, other: Diary) -> Bool {
-  claim result == every name: Text { @saved_as(name) == other.saved_as(name) }
-
-  @roofs.all((name, game) => game == other.saved_as(name))
-    and other.roofs.all((name, game) => game == @saved_as(name))
-}
-
 pub fn Diary.record(edit self, roof: Roof, entry: Entry) {
   claim identical(@progress(roof), with_entry((old self).progress(roof), entry))
 
