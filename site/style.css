@@ -24,12 +24,13 @@ dialog, .toast { background: var(--panel) }
 /* The notice of a failed save has a button that says "Dismiss", and needs no other way to go. */
 .toast:has(button:not(.toast-dismiss)) :is(.toast-dismiss, kbd) { display: none }
 
-/* A pile that's too tall for the window scrolls. */
+/* A pile that's too tall for the window scrolls. The margin lets a toast slide in with no scrollbar. */
 .toasts { overflow-y: auto }
+.toast:last-child { margin-bottom: 0.5rem }
 
 /* A toast keeps to the house's column. On the right, it would cover the log's newest rows. */
 @media (width > 70rem) {
-  .toasts { --toasts-inset: auto auto 1rem 1.25rem; width: min(21rem, 26vw) }
+  .toasts { --toasts-inset: auto auto 0.5rem 1.25rem; width: min(21rem, 26vw) }
 }
 
 /* In a smaller window, only the masthead can be spared. "Not saved" has its top left corner. */

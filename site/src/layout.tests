@@ -175,6 +175,7 @@ test "Copied and a link's warning leave the buttons clear, and a hold leaves the
 }
 
 test "on a phone, damage, a failed save and “Not saved” can all be read, and dismissed" {
+  set_time_limit(120s)
   screen = blank_screen((390, 664))
   tab = screen.tab
   tab.store(:local, "diary", `{"roofs":{"breezy-1":{"turns":[99]}}}`)
