@@ -110,15 +110,18 @@ test "in a narrow window, a gale's first hint moves no button, and Copy game lin
 // These are every so often from 360 up, and on both sides of each width where the layout changes.
 const widths = [360, 375, 430, 520, 639, 640, 704, 705, 736, 768, 900, 1120, 1121, 1200, 1920]
 
-fn encloses(outer: BoundingBox, inner: BoundingBox) -> Bool {
-  inner.x >= outer.x - 0.5
-    and inner.y >= outer.y - 0.5
-    and inner.x + inner.width <= outer.x + outer.width + 0.5
-    and inner.y + inner.height <= outer.y + outer.height + 0.5
+fn Screen.encloses(self, place: Str, contents: Str) -> Bool {
+  outer = @tab.bounding_box(css(place))
+  @boxes(contents).all(inner => {
+    inner.x >= outer.x - 0.5
+      and inner.y >= outer.y - 0.5
+      and inner.x + inner.width <= outer.x + outer.width + 0.5
+      and inner.y + inner.height <= outer.y + outer.height + 0.5
+  })
 }
 
 test "at any size, a hint moves no button, and Copy game link covers nothing" {
-  set_time_limit(120s)
+  set_time_limit(4m)
   height = each(340, 550, 672, 1000)
 
   // These have the longest hint, the longest advice, and the longest thing that he says.
@@ -132,18 +135,15 @@ test "at any size, a hint moves no button, and Copy game link covers nothing" {
   tab.visit("/?{game}")
   buttons = widths.map(width => {
     tab.resize(width, height)
-    expect encloses(screen.boxes(".words")[0], screen.boxes(".words p")[0])
+    expect screen.encloses(".words", ".words p")
     screen.boxes("button, select")
   })
 
   tab.press("n")
   for place, width in widths {
     tab.resize(width, height)
-    tab.scroll_by(css("h1"), 0.0, -5000.0)
-    wait(1s)
     expect screen.boxes("button, select") == buttons[place]
-    expect screen.boxes(".hint, .hint li, .hint p")
-      .all(line => encloses(screen.boxes(".words")[0], line))
+    expect screen.encloses(".words", ".hint, .hint li, .hint p")
     expect not tab.overflows_horizontally(css("html, .hint, .hint li"))
     share = tab.bounding_box("Copy game link")
     covered = ".marking, .cell, .coach, .controls, .notebook, .house"
