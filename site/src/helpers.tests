@@ -8,6 +8,15 @@
 // The wind takes the aerial from 45° to 15°, 345°, 315° and 300°. Only 195° and 210° suit everyone.
 import test_tabs { BrowserTab, css, open_tab }
 
+// These are the words of the notices that more than one file looks for.
+pub const copied_message = "Copied, with a link to this game."
+pub const damage_message = "A saved game couldn't be read."
+pub const failure_message = "Your changes couldn't be saved on this device."
+pub const replaced_message = "Another tab's game replaced your unsaved one on breezy roof 1."
+
+// The log's rows for the player's turns, which come after the wind's.
+pub const own_moves = ".move:not(.early)"
+
 pub fn open_roof() -> BrowserTab { open_tab("/?weather=breezy&roof=1") }
 
 pub fn aim(tab: BrowserTab) -> Text { tab.attribute("Aim", "aria-valuenow") else "" }
@@ -30,6 +39,8 @@ pub fn play_five_turns(tab: BrowserTab) {
   tab.click("Hold it")
   for degrees in [90, 270, 210] { turn_to(tab, degrees) }
 }
+
+pub fn moves(tab: BrowserTab) -> List<Text> { tab.texts(css(own_moves)) }
 
 pub fn heard(tab: BrowserTab, name: Str) -> Text {
   tab.texts(css(".strip.{name} .shout")).join(", ")

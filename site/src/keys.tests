@@ -1,5 +1,5 @@
 import test_tabs { css }
-import ./helpers { aim, open_roof }
+import ./helpers { aim, moves, open_roof }
 
 with test_tabs
 
@@ -9,7 +9,7 @@ test "a game can be played by keyboard, and Enter turns even after a click on Ho
   for key in ["left", "left", "down", "enter", "right", "t", "h", "b"] { tab.press(key) }
   tab.click("Bolt it")
   tab.press("h")
-  expect tab.texts(css(".move:not(.early)")) == ["1 hold", "2 255°", "3 270°", "4 hold"]
+  expect moves(tab) == ["1 hold", "2 255°", "3 270°", "4 hold"]
 }
 
 test "Escape puts the aim back, and a key that's held down takes one turn" {

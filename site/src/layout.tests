@@ -1,6 +1,6 @@
 // What's on the screen in windows of different sizes.
 import test_tabs { BoundingBox, BrowserTab, css, open_blank_tab, wait }
-import ./helpers
+import ./helpers { copied_message, damage_message, failure_message, moves }
 
 with test_tabs
 
@@ -152,8 +152,6 @@ test "at any size, a hint moves no button, and Copy game link covers nothing" {
 }
 
 const notices = ".toast, #notices, .unsaved"
-const damage_message = "A saved game couldn't be read."
-const failure_message = "Your changes couldn't be saved on this device."
 
 test "Copied and a link's warning leave the buttons clear, and a hold leaves the warning" {
   set_time_limit(120s)
@@ -163,14 +161,14 @@ test "Copied and a link's warning leave the buttons clear, and a hold leaves the
   helpers.turn_to(tab, 180)
   tab.click("Aim clockwise")
   tab.click("Copy game link")
-  expect tab.is_visible("Copied, with a link to this game.") and tab.is_visible("Turn to 195°")
+  expect tab.is_visible(copied_message) and tab.is_visible("Turn to 195°")
   expect screen.shows("{notices}, .controls button", 7)
 
   tab.visit("/?weather=breezy&roof=1&turns=90")
   tab.click("Aim clockwise")
   expect tab.is_visible("Turn to 195°") and screen.shows("{notices}, .controls button", 7)
   tab.click("Hold it")
-  expect tab.texts(css(".move:not(.early)")) == ["1 180°", "2 hold"]
+  expect moves(tab) == ["1 180°", "2 hold"]
   expect tab.has_text(css(".toast"), "has turns that aren't in that link")
 }
 

@@ -1,7 +1,7 @@
 // Opening a game's link, from the address to the save.
-import test_tabs { BrowserTab, css, open_blank_tab, open_tab, wait }
+import test_tabs { css, open_blank_tab, open_tab, wait }
 import ./helpers {
-  bolt, contents, drawn_at, game_link, heard, hindsight, hint, open_roof, play_five_turns,
+  bolt, contents, damage_message, drawn_at, game_link, heard, hindsight, hint, moves, open_roof,
   play_three_turns_and_guess, turn_to,
 }
 
@@ -12,12 +12,10 @@ const three_turns = "{breezy_one}&turns=180,180,90"
 const five_turns = "{breezy_one}&turns=180,180,90,270,210"
 const unreadable = "That link's turns couldn't be read."
 
-fn moves(tab: BrowserTab) -> Text { tab.texts(css(".move:not(.early)")).join(", ") }
-
 test "a link opens at its turns, which are saved and can be played on from" {
   set_time_limit(120s)
   tab = open_tab(three_turns)
-  expect moves(tab) == "1 180°, 2 hold, 3 90°"
+  expect moves(tab) == ["1 180°", "2 hold", "3 90°"]
   expect heard(tab, "gran") == "1 Better, 2 Better, 3 Same"
   expect heard(tab, "dad") == "1 Worse, 2 Better, 3 Better"
   expect heard(tab, "pip") == "1 Better, 2 Better, 3 Better"
@@ -38,7 +36,8 @@ test "a link that carries on from the game keeps its guesses and its count of hi
   tab = open_roof()
   play_three_turns_and_guess(tab)
   tab.visit(five_turns)
-  expect moves(tab) == "1 180°, 2 hold, 3 90°, 4 270°, 5 210°" and tab.count(css(".toast")) == 0
+  expect moves(tab) == ["1 180°", "2 hold", "3 90°", "4 270°", "5 210°"]
+    and tab.count(css(".toast")) == 0
   expect tab.texts(css(".stepper output")) == ["?", "2", "?"]
   expect drawn_at(tab, ".gran .mast") == [195] and hint(tab).is_empty()
   bolt(tab)
@@ -62,11 +61,11 @@ test "a link may begin with holds, and leaves another roof's game alone" {
   tab = open_roof()
   turn_to(tab, 180)
   tab.visit("/?weather=calm&roof=1&turns=60,60,0,345,345")
-  expect moves(tab) == "1 hold, 2 hold, 3 0°, 4 345°, 5 hold"
+  expect moves(tab) == ["1 hold", "2 hold", "3 0°", "4 345°", "5 hold"]
   expect heard(tab, "dad") == "1 Same, 2 Same, 3 Same, 4 Same, 5 Better"
   expect tab.count(css(".shout.same")) == 14
   tab.visit(breezy_one)
-  expect moves(tab) == "1 180°"
+  expect moves(tab) == ["1 180°"]
 }
 
 test "in a new browser, a copied link gives the same moves and shouts" {
@@ -109,7 +108,7 @@ test "an empty list of turns is the same as none" {
   expect contents(tab).is_empty() and tab.screen() == open_tab(plain).screen()
   tab.press("h")
   tab.visit("{plain}&turns=")
-  expect moves(tab) == "1 hold" and tab.count(css(".toast")) == 0
+  expect moves(tab) == ["1 hold"] and tab.count(css(".toast")) == 0
 }
 
 test "a link drops no shout and undoes no bolt, and the page says that the game was kept" {
@@ -130,7 +129,7 @@ test "a link drops no shout and undoes no bolt, and the page says that the game 
   wait(1m)
   reason = if is_bolted { "is already bolted" } else { "has turns that aren't in that link" }
   expect tab.is_visible("Your game on breezy roof 1 {reason}, so it was kept.")
-  expect moves(tab) == "1 180°, 2 hold, 3 90°" and tab.count(css(".shout")) == 9
+  expect moves(tab) == ["1 180°", "2 hold", "3 90°"] and tab.count(css(".shout")) == 9
   expect tab.is_visible("Replay") == is_bolted
   expect contents(tab) == before and tab.address() == breezy_one
 }
@@ -141,7 +140,7 @@ test "tabs that open links and take turns on one roof write the same log" {
   first.press("h")
   second.visit(five_turns)
   for tab in [first, second, third] {
-    expect moves(tab) == "1 180°, 2 hold, 3 90°, 4 270°, 5 210°, 6 hold"
+    expect moves(tab) == ["1 180°", "2 hold", "3 90°", "4 270°", "5 210°", "6 hold"]
   }
 }
 
@@ -157,20 +156,20 @@ test "a link opens with storage full, and is saved within a minute of there bein
   tab = open_blank_tab()
   tab.set_storage_full(true)
   tab.visit(three_turns)
-  expect moves(tab) == "1 180°, 2 hold, 3 90°" and tab.is_visible("Not saved")
+  expect moves(tab) == ["1 180°", "2 hold", "3 90°"] and tab.is_visible("Not saved")
   tab.set_storage_full(false)
   wait(1m)
   expect not tab.is_visible("Not saved")
   tab.reload()
-  expect moves(tab) == "1 180°, 2 hold, 3 90°"
+  expect moves(tab) == ["1 180°", "2 hold", "3 90°"]
 }
 
 test "a link opens beside a damaged game, which is told of once and costs no other its own" {
   tab = open_blank_tab()
   tab.store(:local, "diary", `{"roofs":{"calm-3":{"turns":[24]},"gale-1":{"turns":[1]}}}`)
   tab.visit(three_turns)
-  expect moves(tab) == "1 180°, 2 hold, 3 90°"
-  expect tab.is_visible("A saved game couldn't be read.") and tab.count(css(".toast")) == 1
+  expect moves(tab) == ["1 180°", "2 hold", "3 90°"]
+  expect tab.is_visible(damage_message) and tab.count(css(".toast")) == 1
   tab.visit("/?weather=gale&roof=1")
-  expect moves(tab) == "1 15°"
+  expect moves(tab) == ["1 15°"]
 }

@@ -1,5 +1,7 @@
 import test_tabs { BrowserTab, css, open_blank_tab, open_tab, wait }
-import ./helpers { drawn_at, guess_delay, heard, open_roof, pin, play_five_turns, turn_to }
+import ./helpers {
+  drawn_at, guess_delay, heard, moves, open_roof, own_moves, pin, play_five_turns, turn_to,
+}
 
 with test_tabs
 
@@ -203,7 +205,7 @@ test "a save from the first version opens on its own roof, and outlasts a game o
   expect tab.count(css(".shout")) == 0
   tab.click("Hold it")
   tab.visit("/?weather=gale&roof=1001")
-  expect tab.texts(css(".move:not(.early)")) == ["1 135°", "2 345°"]
+  expect moves(tab) == ["1 135°", "2 345°"]
   expect tab.texts(css(".answer")) == ["2 ✓", "300° ✓", "4 ✓", "330°", "4 ✓", "45° 30°"]
   expect tab.texts(css("nav a")) == ["Calm", "Breezy", "Gale 3★"]
 }
@@ -216,9 +218,9 @@ test "two tabs on different roofs don't write over each other's games" {
   helpers.bolt(second)
   turn_to(first, 330)
   for tab in [first, second] { tab.reload() }
-  expect first.texts(css(".move:not(.early)")) == ["1 315°", "2 330°"]
+  expect moves(first) == ["1 315°", "2 330°"]
   expect first.texts(css(".stepper output")) == ["?", "2", "?"]
-  expect second.texts(css(".move:not(.early)")) == ["1 hold"] and second.is_visible("Replay")
+  expect moves(second) == ["1 hold"] and second.is_visible("Replay")
 }
 
 // Another tab has turned to 180° and guessed about Dad, and this one hasn't heard yet.
@@ -244,13 +246,13 @@ test "a pin placed in a stale tab keeps the other tab's delay" {
 test "a hold in a stale tab doesn't turn the aerial back" {
   tab = open_stale_tab()
   tab.click("Hold it")
-  expect tab.texts(css(".move:not(.early)")) == ["1 180°", "2 hold"]
+  expect moves(tab) == ["1 180°", "2 hold"]
 }
 
 test "a turn in a stale tab isn't spent on a hold, if the aerial is already there" {
   tab = open_stale_tab()
   turn_to(tab, 180)
-  expect tab.texts(css(".move:not(.early)")) == ["1 180°"]
+  expect moves(tab) == ["1 180°"]
 }
 
 test "a stale tab doesn't bolt the aerial at a heading that it didn't ask about" {
@@ -298,7 +300,7 @@ test "a saved guess of 5 on a calm roof is no guess, and slides no shout out of 
   tab.reload()
   expect tab.texts(css(".gran output")) == ["?"]
   expect tab.bounding_boxes(css(".gran .shout")).map(box => box.y)
-    == tab.bounding_boxes(css(".move:not(.early)")).map(box => box.y)
+    == tab.bounding_boxes(css(own_moves)).map(box => box.y)
 }
 
 test "a saved delay is a guess just if the weather allows it, and the rest of its game stays" {

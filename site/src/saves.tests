@@ -1,6 +1,8 @@
 import random
 import test_tabs { BrowserTab, css, open_blank_tab, open_tab, wait }
-import ./helpers { contents, open_roof, turn_to }
+import ./helpers {
+  contents, damage_message, failure_message, moves, open_roof, replaced_message, turn_to,
+}
 
 with test_tabs
 
@@ -11,7 +13,7 @@ test "a damaged game on one roof costs no other roof its game" {
   tab.visit("/?weather=breezy&roof=1")
   tab.click("Hold it")
   tab.reload()
-  expect tab.texts(css(".move:not(.early)")) == ["1 315°", "2 hold"]
+  expect moves(tab) == ["1 315°", "2 hold"]
 
   // The damaged game is set aside, and not erased.
   expect tab.stored_keys(:local).any(name => tab.stored(:local, name) == saved)
@@ -25,7 +27,7 @@ test "an older save keeps its turns, guesses and hints beside a link, and can be
   tab.store(:local, "diary", `{"roofs":{"breezy-1":` + game + `}}`)
   tab.visit("/?weather=calm&roof=1&turns=180,180,90")
   tab.visit("/?weather=breezy&roof=1")
-  expect tab.texts(css(".move:not(.early)")) == ["1 180°", "2 hold", "3 90°"]
+  expect moves(tab) == ["1 180°", "2 hold", "3 90°"]
   expect helpers.drawn_at(tab, ".gran .mast") == [195] and tab.texts(css(".dad output")) == ["2"]
   expect helpers.hint(tab)[3] == "Try 300°."
   turn_to(tab, 210)
@@ -33,7 +35,7 @@ test "an older save keeps its turns, guesses and hints beside a link, and can be
   tab.reload()
   expect tab.is_visible("Bolted at 210° after 4 turns.") and tab.is_visible("You had 1 hint.")
   tab.click("Calm")
-  expect tab.texts(css(".move:not(.early)")) == ["1 180°", "2 hold", "3 90°"]
+  expect moves(tab) == ["1 180°", "2 hold", "3 90°"]
 }
 
 test "a roof's damaged text stays until a later one on that same roof takes its place" {
@@ -47,7 +49,7 @@ test "a roof's damaged text stays until a later one on that same roof takes its 
   expect tab.stored(:local, "damaged/breezy-1") == "first"
   expect tab.stored(:local, "damaged/gale-1") == "third"
   tab.reload()
-  expect tab.texts(css(".move:not(.early)")) == ["1 hold"] and tab.count(css(".toast")) == 0
+  expect moves(tab) == ["1 hold"] and tab.count(css(".toast")) == 0
 }
 
 test "a tab whose save failed goes back to saving, even if another tab has saved since" {
@@ -102,7 +104,7 @@ test "unsaved turns are kept on a roof that another tab began" {
   first.set_storage_full(true)
   first.click("Breezy")
   for _ in 0..3 { first.press("h") }
-  expect first.texts(css(".move:not(.early)")) == ["1 180°", "2 hold", "3 hold", "4 hold"]
+  expect moves(first) == ["1 180°", "2 hold", "3 hold", "4 hold"]
 }
 
 // A plain model of two tabs and two roofs. It counts each roof's saved turns, and the turns that
@@ -244,8 +246,6 @@ test "saving again without a move undoes nothing that another tab has saved" {
   expect second.texts(css(".notebook")) == log and first.is_visible("Replay") == (weather == "gale")
 }
 
-const failure_message = "Your changes couldn't be saved on this device."
-
 test "the notice of a failed save comes once, and stays until it's dismissed or the save works" {
   set_time_limit(120s)
   tab = open_roof()
@@ -262,8 +262,6 @@ test "the notice of a failed save comes once, and stays until it's dismissed or 
   }
 }
 
-const replaced_message = "Another tab's game replaced your unsaved one on breezy roof 1."
-
 test "another tab's turn replaces an unsaved hint, and the page says so" {
   first = open_roof()
   first.set_storage_full(true)
@@ -272,7 +270,7 @@ test "another tab's turn replaces an unsaved hint, and the page says so" {
   second = open_roof()
   turn_to(second, 210)
   wait(1m)
-  expect first.texts(css(".move:not(.early)")) == ["1 210°"]
+  expect moves(first) == ["1 210°"]
   expect helpers.hint(first).is_empty() and not first.is_visible("Not saved")
   expect first.is_visible(replaced_message) and not second.is_visible(replaced_message)
   first.click("Bolt it at 210°")
@@ -302,19 +300,17 @@ test "the page says once that a game was replaced, and only if something unsaved
   expect tab.is_visible(replaced_message) == (messages == 1)
 }
 
-const damage_message = "A saved game couldn't be read."
-
 test "the page says that a game is damaged, until it has saved without it" {
   tab = open_blank_tab()
   tab.store(:local, "diary", `{"roofs":{"calm-3":{"turns":[24]},"breezy-1":{"turns":[21]}}}`)
   tab.visit("/?weather=breezy&roof=1")
-  expect tab.is_visible(damage_message) and tab.texts(css(".move:not(.early)")) == ["1 315°"]
+  expect tab.is_visible(damage_message) and moves(tab) == ["1 315°"]
   tab.click("Hold it")
   tab.reload()
-  expect not tab.is_visible(damage_message) and tab.count(css(".move:not(.early)")) == 2
+  expect not tab.is_visible(damage_message) and moves(tab).size == 2
   tab.store(:local, "diary/breezy-1", `{"turns":[21,2`)
   tab.reload()
-  expect tab.is_visible(damage_message) and tab.count(css(".move:not(.early)")) == 0
+  expect tab.is_visible(damage_message) and moves(tab).is_empty()
 }
 
 type Occasion = opening | hearing | next_move | saving_again

@@ -1,6 +1,7 @@
-import test_tabs { BrowserTab, css, open_tab }
+import test_tabs { css, open_tab }
 import ../helpers {
-  aim, ask, bolt, contents, drawn_at, follow, guess_delay, hindsight, hint, open_roof, pin, turn_to,
+  aim, ask, bolt, contents, drawn_at, follow, guess_delay, hindsight, hint, moves, open_roof, pin,
+  turn_to,
 }
 
 with test_tabs
@@ -33,7 +34,7 @@ test "N aims but doesn't turn, and the hint stays in every tab until the next tu
   for _ in 0..3 { first.press("n") }
   given = hint(first)
   expect given[3] == "Try 90°." and aim(first) == "90"
-  expect first.count(css(".move:not(.early)")) == 0
+  expect moves(first).is_empty()
   first.reload()
   second = open_tab("/?weather=calm&roof=1")
   expect hint(first) == given and hint(second) == given
@@ -78,7 +79,7 @@ test "after N, Enter takes his turn, whichever button was last pressed" {
   tab = open_roof()
   guess_delay(tab, "Dad", 1)
   for key in ["n", "enter"] { tab.press(key) }
-  expect tab.texts(css(".move:not(.early)")) == ["1 180°"]
+  expect moves(tab) == ["1 180°"]
 }
 
 test "a stale tab asks about the saved game, and not at all if that's bolted" {

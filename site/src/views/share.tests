@@ -1,5 +1,7 @@
 import test_tabs { css, open_tab }
-import ../helpers { aim, bolt, contents, game_link, hint, open_roof, play_three_turns_and_guess }
+import ../helpers {
+  aim, bolt, contents, copied_message, game_link, hint, open_roof, play_three_turns_and_guess,
+}
 
 with test_tabs
 
@@ -11,7 +13,7 @@ test "the link has the turns and nothing else, and copying it changes nothing" {
   before = (hint(tab), aim(tab), contents(tab), tab.address())
   copied = game_link(tab)
   expect copied == "/?weather=breezy&roof=1&turns=180,180,90"
-  expect tab.is_visible("Copied, with a link to this game.")
+  expect tab.is_visible(copied_message)
   expect (hint(tab), aim(tab), contents(tab), tab.address()) == before
 }
 
