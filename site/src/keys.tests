@@ -30,3 +30,9 @@ test "keys take no turns while the rules are open" {
   tab.click("Back to the roof")
   expect tab.count(css(".shout")) == 0
 }
+
+test "on the dial, ↑ aims clockwise as → does" {
+  tab = open_roof()
+  for key in ["right", "up", "enter"] { tab.press(key) }
+  expect moves(tab) == ["1 330°"]
+}

@@ -413,3 +413,87 @@ test "whatever two tabs do on different roofs at the same moment, both games are
 
   expect [game_at(first, calm), game_at(first, breezy)] == games_alone
 }
+
+test "a failed save's notices go when another tab's game wins, though there's still no room" {
+  first = open_roof()
+  first.set_storage_full(true)
+  first.click("Hold it")
+  expect first.is_visible("Not saved") and first.is_visible(failure_message)
+  first.set_storage_full(false)
+  turn_to(open_roof(), 210)
+  first.set_storage_full(true)
+  wait(1m)
+  expect moves(first) == ["1 210°"] and not first.is_visible("Not saved")
+  expect first.count(css(".toast")) == 1 and first.is_visible(replaced_message)
+}
+
+test "what an earlier version's tab saves counts only on roofs that this one hasn't saved" {
+  tab = open_roof()
+  tab.click("Hold it")
+  old_diary = `{"roofs":{"breezy-1":{"turns":[12,6]},"gale-1":{"turns":[1]}}}`
+  tab.store(:local, "diary", old_diary)
+  expect moves(tab) == ["1 hold"]
+  tab.click("Gale")
+  expect moves(tab) == ["1 15°"]
+  tab.click("Hold it")
+  tab.reload()
+  expect moves(tab) == ["1 15°", "2 hold"] and tab.count(css(".toast")) == 0
+  expect tab.stored(:local, "diary") == old_diary
+}
+
+test "damage is told of at each opening until a save, and is copied only when its roof is played" {
+  tab = open_blank_tab()
+  tab.store(:local, "diary/calm-3", `{"turns":[24]}`)
+  tab.visit("/?weather=breezy&roof=1")
+  expect tab.is_visible(damage_message)
+  tab.reload()
+  expect tab.is_visible(damage_message)
+  tab.click("Hold it")
+  tab.reload()
+  expect not tab.is_visible(damage_message)
+
+  tab.store(:local, "diary/gale-3", "oops")
+  tab.reload()
+  expect tab.count(css(".toast"), showing: damage_message) == 1
+  tab.visit("/?weather=calm&roof=3")
+  expect moves(tab).is_empty()
+  tab.click("Hold it")
+  expect tab.stored(:local, "damaged/calm-3") == `{"turns":[24]}`
+  expect tab.stored(:local, "diary/gale-3") == "oops"
+}
+
+test "a key that names no roof as the page would holds no game, but can still be damaged" {
+  name = each("breezy-01", "breezy-+1", "Breezy-1", "breezy-1-1", "breezy-10000", "breezy", "")
+  (text, is_damaged) = each((`{"turns":[1]}`, false), ("oops", true))
+  tab = open_roof()
+  tab.store(:local, "diary/{name}", text)
+  expect moves(tab).is_empty() and tab.is_visible(damage_message) == is_damaged
+}
+
+test "while a game is unsaved, another roof's outlasts its own erased or damaged save" {
+  set_time_limit(120s)
+  tab = open_roof()
+  tab.press("h")
+  tab.click("Gale")
+  tab.set_storage_full(true)
+  tab.press("h")
+  tab.click("Breezy")
+  tab.set_storage_full(false)
+  tab.store(:local, "diary/breezy-1", each(none, some("oops")))
+  expect moves(tab) == ["1 hold"]
+
+  ending = each("left alone", "played on", "replaced")
+  if ending == "replaced" { tab.store(:local, "diary/breezy-1", `{"turns":[14]}`) }
+  tab.set_storage_full(true)
+  if ending == "played on" { tab.press("h") }
+  tab.set_storage_full(false)
+  wait(1m)
+  expect tab.is_visible(replaced_message) == (ending == "replaced")
+  kept: List<Text> = match ending {
+    "left alone" => []
+    "played on" => ["1 hold", "2 hold"]
+    _ => ["1 210°"]
+  }
+
+  expect moves(tab) == kept and moves(open_roof()) == kept
+}

@@ -1,5 +1,5 @@
 import test_tabs { BrowserTab, css, open_tab }
-import ../helpers { guess_delay, open_roof, pin, turn_to }
+import ../helpers { drawn_at, guess_delay, open_roof, pin, turn_to }
 
 with test_tabs
 
@@ -95,4 +95,13 @@ test "the advice goes on under the buttons while a hint has its place" {
   expect tab.has_text(css(".displaced p"), warning)
   tab.press("h")
   expect says(tab, warning) and tab.count(css(".displaced p")) == 0
+}
+
+test "three pins with no heading in common turn nothing gold, and the advice says why" {
+  tab = open_roof()
+  tab.click("Hold it")
+  for (name, degrees) in [("gran", 195), ("dad", 135), ("pip", 0)] { pin(tab, name, degrees) }
+  expect drawn_at(tab, ".sweet").is_empty()
+  expect tab.texts(css(".coach p"))
+    == ["No heading is in reach of all three pins, so one of them is wrong."]
 }

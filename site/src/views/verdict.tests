@@ -139,3 +139,26 @@ test "tabs share a roof's count of hints, and another roof has its own" {
   bolt(first)
   expect hindsight(first) == "No heading was safe yet."
 }
+
+test "a miss with no turn and one hint earns no star, and doesn't lead on to harder weather" {
+  tab = open_roof()
+  for key in ["n", "escape"] { tab.press(key) }
+  tab.click("Bolt it at 300°")
+  expect tab.has_text(css("dialog"), "That's final. You'll climb down and see their screens.")
+  tab.click("Bolt it")
+  expect verdict(tab) == "Snow on every channel. Bolted at 300° after 0 turns, 90° from the gold."
+  expect hindsight(tab) == "No heading was safe yet. You had 1 hint."
+  tab.click("Copy result")
+  expect (tab.copied() else "").lines()[1] == "☆☆☆☆ in 0 turns, with 1 hint"
+  expect tab.texts(css(".next > *")) == ["Copy result", "Try another roof"]
+}
+
+test "a win in a gale leads on to another gale roof, since no weather is harder" {
+  tab = open_tab("/?weather=gale&roof=6&turns=75")
+  bolt(tab)
+  expect verdict(tab) == "Everyone has a picture! Bolted at 75° after 1 turn."
+  expect tab.is_visible("That was lucky!") and tab.is_visible("Gale 2★")
+  tab.click("Try another roof")
+  expect tab.address().strip_prefix("/?weather=gale&roof=") is some(number) and number != "6"
+  expect tab.count(css(".shout")) == 0
+}
