@@ -27,11 +27,12 @@ claim never uses progress.Diary.record except [play.record]
 claim before saves.record(_, entry) { entry is not :bolt or dialog.confirm returned true }
 claim never uses play.bolt_at except [controls.ask_to_bolt]
 
-// Nothing is saved except by recording an entry, or by trying a failed save again.
-claim never uses Storage.set except [saves.save_waiting]
-
-// These two have claims about the keys that they write.
+// Only these two write to the browser's storage, and each has claims about the keys that it writes.
 claim never uses Storage.set except [saves.write_game, saves.note_damage]
+
+// They in turn run only when the games that are waiting are saved.
+claim never uses saves.write_game except [saves.save_waiting]
+claim never uses saves.note_damage except [saves.save_waiting]
 
 view Page() {
   <div class="page dark" on.keydown={keys.press(event)}>

@@ -9,8 +9,9 @@ import ./rules/generator { Roof }
 import ./rules/neighbor { Hint }
 import ./rules/notes { Note }
 import ./rules/progress { Diary, Entry, Progress }
-import ./rules/shelf { Shelf, damaged_key, game_key, known_damage_key }
+import ./rules/shelf { Shelf }
 import ./rules/sight { Sight }
+import ./rules/storage_keys { damaged_key, game_key, holds_games, known_damage_key, watched_prefix }
 
 const retry_time = 10s
 
@@ -22,7 +23,7 @@ var waiting = List<Roof>()
 var own_diary = Diary()
 
 live diary = if @waiting.is_empty() { @stored.games } else { @own_diary }
-live other_tabs = storage.watch(shelf.old_key, on.outside_change: read_again())
+live other_tabs = storage.watch(watched_prefix, on.outside_change: read_again())
 
 // A save can fail with nothing to lose, as when the only unsaved guess has been rubbed out again.
 pub live is_unsaved = @waiting.any(roof => @diary.progress(roof) != @stored.games.progress(roof))
@@ -81,7 +82,7 @@ pub fn catch_up() {
 fn stored_texts() -> Map<Text, Text> {
   var found = Map<Text, Text>()
   for key in Storage.keys(:local) {
-    if not shelf.holds_games(key) { continue }
+    if not holds_games(key) { continue }
     found[key] = Storage.get(:local, key) else continue
   }
 

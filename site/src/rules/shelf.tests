@@ -1,4 +1,6 @@
+import ./generator { Roof }
 import ./progress { Entry }
+import ./storage_keys { game_key }
 
 test "every game reads back from its own key, whatever the old diary had on that roof" (
   older: List<(Roof, Entry)>,
@@ -8,7 +10,7 @@ test "every game reads back from its own key, whatever the old diary had on that
   for (roof, entry) in older { diary.record(roof, entry) }
 
   var texts = Map<Text, Text>()
-  texts[old_key] = json.encode(diary)
+  texts[old_diary_key] = json.encode(diary)
   for (roof, entry) in newer + older[..older.size / 2] {
     diary.record(roof, entry)
     texts[game_key(roof)] = json.encode(diary.progress(roof))
