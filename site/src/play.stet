@@ -56,7 +56,7 @@ fn carry_on(linked: List<Heading>) {
   saves.catch_up()
   if saves.is_behind(@roof, linked) { record(:link(linked)) }
 
-  game = "Your game on {@roof.weather.name} roof {@roof.number}"
+  game = "Your game on {@roof.in_words()}"
   if @current.is_bolted() {
     saves.warn("{game} is already bolted, so it was kept.")
   } else if @current.turns() != linked {

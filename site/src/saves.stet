@@ -4,12 +4,13 @@ import storage
 import widgets/toasts
 import ./rules/awards { Award }
 import ./rules/compass { Heading }
+import ./rules/diary { Diary }
 import ./rules/family { Trio }
 import ./rules/generator { Roof }
 import ./rules/neighbor { Hint }
 import ./rules/notes { Note }
-import ./rules/progress { Diary, Entry, Progress }
-import ./rules/shelf { Shelf }
+import ./rules/progress { Entry }
+import ./rules/shelf { Shelf, read_game }
 import ./rules/sight { Sight }
 import ./rules/storage_keys { damaged_key, game_key, holds_games, known_damage_key, watched_prefix }
 
@@ -101,8 +102,8 @@ fn read_again() {
 // Another tab's saved game wins over an unsaved one on the same roof.
 fn give_way(earlier: Diary, later: Diary) {
   if @waiting.is_empty() { return }
-  for name in @own_diary.unsaved_losses(earlier, later) {
-    warn("Another tab's game replaced your unsaved one on {progress.key_in_words(name)}.")
+  for roof in @own_diary.unsaved_losses(earlier, later) {
+    warn("Another tab's game replaced your unsaved one on {roof.in_words()}.")
   }
 
   @own_diary.take_changes(earlier, later)
@@ -127,13 +128,13 @@ fn write_game(roof: Roof, game: Str) -> Bool {
   claim before Storage.set(_, key, _) {
     if key == game_key(roof) {
       last Storage.get(:local, key) returned found
-        and if found is some(text) and Progress.read(text) is none {
+        and if found is some(text) and read_game(text) is none {
           Storage.set(:local, damaged_key(roof), found) returned true
         }
     }
   }
 
-  if Storage.get(:local, game_key(roof)) is some(text) and Progress.read(text) is none {
+  if Storage.get(:local, game_key(roof)) is some(text) and read_game(text) is none {
     if not Storage.set(:local, damaged_key(roof), text) { return false }
   }
 

@@ -1,11 +1,11 @@
 // The four stars that a bolted aerial can earn.
 import ./compass { gap }
+import ./diary { Diary }
 import ./family { Relative, Trio }
 import ./game { Game }
 import ./generator { Roof, generate }
 import ./neighborhood { suits_everyone }
 import ./notes { Note }
-import ./progress { Diary }
 import ./sight { look }
 
 pub table Award | title: Str {

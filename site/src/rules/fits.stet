@@ -1,11 +1,11 @@
 // What the shouts prove, without the player's guesses.
 import ./compass { Heading, all_headings, gap, notches }
 import ./deduction { explains_every_shout }
+import ./diary { Diary }
 import ./family { Relative, Trio }
 import ./game { Game }
 import ./generator { Roof }
 import ./neighborhood { Delay, max_delay, suits_everyone }
-import ./progress { Diary }
 import ./sight { Sight, look }
 
 pub data Fit { delay: Delay, bearing: Heading }

@@ -19,6 +19,8 @@ pub type RoofNumber = Int where 1 <= it <= last_roof_number
 
 pub data Roof { weather: Weather, number: RoofNumber }
 
+pub fn Roof.in_words(self) -> Text { "{@weather.name} roof {@number}" }
+
 // The aerial starts at least this many notches from any heading that wins.
 const shortest_journey = 4
 

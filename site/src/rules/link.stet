@@ -1,7 +1,7 @@
 // The turns in a game's link: the aerial's heading after each one, in degrees.
 import ./compass { Heading, all_headings, degrees }
+import ./diary { Diary }
 import ./generator { Roof }
-import ./progress { Diary }
 import ./sight { look }
 
 pub fn write_turns(turns: [Heading]) -> Text { turns.map(heading => spelled(heading)).join(",") }

@@ -1,11 +1,11 @@
 // The neighbor's hints. He's given only a Sight, so he knows no more than the player does.
 import ./compass { Heading, all_headings, nearest, wins_tie }
+import ./diary { Diary }
 import ./family { Relative, Trio }
 import ./fits { Fit, fits_for, has_safe_heading, is_fit, is_safe, safe_headings }
 import ./game { Game }
 import ./generator { Roof }
 import ./neighborhood { Delay, max_delay, suits_everyone }
-import ./progress { Diary }
 import ./sight { Sight, look }
 import ./telling { most_telling }
 

@@ -4,8 +4,8 @@ import json { Json }
 import ./compass { Heading }
 import ./family { Relative, Trio }
 import ./game { Game }
-import ./generator { Roof }
-import ./neighborhood { Delay, Neighborhood }
+import ./generator { Weather }
+import ./neighborhood { Neighborhood }
 import ./notes { Note, blank_notes }
 
 // `hints` has the number of turns that had been taken when each hint was given.
@@ -18,11 +18,47 @@ pub type Progress {
   // No hint is waiting to appear, unasked, after a later turn.
   claim every turn in @hints { 0 <= turn <= @turns.size }
 
-pub Progress is Json
+pub Progress is Json { is_saved = true }
 
 // Once the aerial is bolted, nothing more is written down. A link has all of a game's turns, from
 // the first.
 pub type Entry = turn(Heading) | link(List<Heading>) | note(Relative, Note) | hint | bolt
+
+pub fn Progress.new() -> Progress {
+  // A roof that hasn't been played has no turn, hint, bolt or guess.
+  claim result.turns.is_empty() and result.hints.is_empty() and not result.is_bolted
+  claim every who: Relative { result.notes.get(who) == Note { delay: none, pin: none } }
+
+  Progress {}
+}
+
+// Gives none if there's a hint on a turn that wasn't taken.
+pub fn Progress.checked(
+  take turns: List<Heading>,
+  is_bolted: Bool,
+  notes: Trio<Note>,
+  take hints: List<Int>,
+) -> Progress? {
+  if not hints.all(turn => 0 <= turn <= turns.size) { return none }
+  Progress { turns, is_bolted, notes, hints }
+}
+
+// Other modules get the player's guesses only here.
+pub fn Progress.notes_in(self, weather: Weather) -> Trio<Note> {
+  // A delay that the weather doesn't allow is no guess, and all else is as it was saved.
+  claim every who: Relative {
+    saved = @notes.get(who)
+    is_allowed = any turns in 1..=weather.longest_delay { saved.delay == turns }
+    result.get(who) == if is_allowed { saved } else { Note { delay: none, pin: saved.pin } }
+  }
+
+  var notes = @notes
+  for who in Relative.all {
+    if (notes.get(who).delay else 0) > weather.longest_delay { notes.get(who).delay = none }
+  }
+
+  notes
+}
 
 pub fn Progress.hint_count(self) -> Int { @hints.size }
 
@@ -109,174 +145,7 @@ pub proof fn recording_keeps_the_log(earlier: Progress, entry: Entry, neighborho
   }
 }
 
-fn with_entry(take progress: Progress, entry: Entry) -> Progress {
+pub fn with_entry(take progress: Progress, entry: Entry) -> Progress {
   progress.record(entry)
   progress
-}
-
-// The player's progress on every roof that they've tried. Other modules can only add an entry.
-pub type Diary { roofs: Map<Text, Progress> = Map() }
-
-pub Diary is Json { is_saved = true }
-
-pub fn Diary.new() -> Diary {
-  // A roof that hasn't been played has no turn, hint, bolt or guess.
-  claim every roof: Roof {
-    Progress { turns, is_bolted, notes, hints } = result.progress(roof)
-    turns.is_empty()
-      and hints.is_empty()
-      and not is_bolted
-      and every who: Relative { notes.get(who) == Note { delay: none, pin: none } }
-  }
-
-  Diary {}
-}
-
-// These take any number as a delay, so that one which no weather allows costs only that guess.
-data LooseNote is Json { delay: F64? = none, pin: Heading? = none }
-
-data LooseProgress is Json {
-  turns: List<Heading> = [],
-  is_bolted: Bool = false,
-  notes: Trio<LooseNote>,
-  hints: List<Int> = [],
-}
-
-fn LooseNote.checked(self) -> Note {
-  whole = if @delay is some(turns) and turns == turns.floor() { turns.to_int() } else { none }
-  Note { delay: if whole is some(turns) { Delay.of(turns) } else { none }, pin: @pin }
-}
-
-pub fn Progress.read(saved: Str) -> Progress? {
-  if json.try_decode<Progress>(saved) is some(sound) { return sound }
-  LooseProgress { turns, is_bolted, notes, hints } = try json.try_decode<LooseProgress>(saved)
-  if not hints.all(turn => 0 <= turn <= turns.size) { return none }
-  Progress {
-    turns,
-    is_bolted,
-    notes: Trio { gran: notes.gran.checked(), dad: notes.dad.checked(), pip: notes.pip.checked() },
-    hints,
-  }
-}
-
-data UnreadDiary is Json { roofs: Map<Text, json.RawJson> = Map() }
-
-// A damaged save is read a roof at a time, so that its sound games are kept.
-pub fn Diary.read(saved: Str) -> Diary? {
-  if json.try_decode<Diary>(saved) is some(whole) { return whole }
-  var diary = Diary()
-  for name, written in (try json.try_decode<UnreadDiary>(saved)).roofs {
-    diary.roofs[name] = Progress.read(written.text()) else continue
-  }
-
-  diary
-}
-
-// Puts a save of one game in place of any that's here. If it's damaged, that roof starts afresh and
-// this gives false.
-pub fn Diary.read_game(edit self, name: Str, saved: Str) -> Bool {
-  claim result == (Progress.read(saved) is not none)
-  claim @saved_as(name) == (Progress.read(saved) else Progress {})
-  claim every other: Text {
-    if other != name { identical(@saved_as(other), (old self).saved_as(other)) }
-  }
-
-  if Progress.read(saved) is some(game) {
-    @roofs[name] = game
-    return true
-  }
-
-  _ = @roofs.swap_remove(name)
-  false
-}
-
-// Says whether `Diary.read` has to leave out any of a save's games.
-pub fn is_damaged(saved: Str) -> Bool {
-  unread = json.try_decode<UnreadDiary>(saved) else return true
-  unread.roofs.any((_, written) => Progress.read(written.text()) is none)
-}
-
-pub fn key(roof: Roof) -> Text { "{roof.weather.name}-{roof.number}" }
-
-pub fn key_in_words(name: Str) -> Text { name.replace("-", " roof ") }
-
-fn Diary.saved_as(self, name: Str) -> Progress { @roofs.get(name) else Progress {} }
-
-pub fn Diary.progress(self, roof: Roof) -> Progress { @saved_as(key(roof)) }
-
-// Other modules get the player's guesses only here.
-pub fn Diary.notes(self, roof: Roof) -> Trio<Note> {
-  // A delay that the weather doesn't allow is no guess, and all else is as it was saved.
-  claim every who: Relative {
-    saved = @progress(roof).notes.get(who)
-    is_allowed = any turns in 1..=roof.weather.longest_delay { saved.delay == turns }
-    result.get(who) == if is_allowed { saved } else { Note { delay: none, pin: saved.pin } }
-  }
-
-  var notes = @progress(roof).notes
-  for who in Relative.all {
-    if (notes.get(who).delay else 0) > roof.weather.longest_delay { notes.get(who).delay = none }
-  }
-
-  notes
-}
-
-pub fn Diary.record(edit self, roof: Roof, entry: Entry) {
-  claim identical(@progress(roof), with_entry((old self).progress(roof), entry))
-
-  // Every other roof's game is left alone.
-  claim every other: Roof {
-    if other != roof { identical(@progress(other), (old self).progress(other)) }
-  }
-
-  @roofs.get_or_insert(key(roof), Progress {}).record(entry)
-}
-
-// Says whether a roof's game has been saved anew since an earlier save.
-pub fn Diary.has_changed(self, earlier: Diary, roof: Roof) -> Bool {
-  @roofs.get(key(roof)) is some(game) and earlier.roofs.get(key(roof)) != game
-}
-
-// Takes the games that have changed from one save to a later one, and keeps its own on other roofs.
-pub fn Diary.take_changes(edit self, earlier: Diary, later: Diary) {
-  claim every roof: Roof {
-    if later.roofs.get(key(roof)) is some(theirs) and earlier.roofs.get(key(roof)) != theirs {
-      identical(@progress(roof), theirs)
-    } else {
-      identical(@progress(roof), (old self).progress(roof))
-    }
-  }
-
-  for name, theirs in later.roofs {
-    invariant every other: Text {
-      is_done = later.roofs.has(other) and not _rest.has(other)
-      is_taken = is_done and earlier.roofs.get(other) != later.roofs.get(other)
-      identical(
-        @roofs.get(other),
-        if is_taken { later.roofs.get(other) } else { (old @roofs).get(other) },
-      )
-    }
-
-    if earlier.roofs.get(name) != theirs { @roofs[name] = theirs }
-  }
-}
-
-// Gives the keys of the games that weren't in the earlier save, and that `take_changes` would lose.
-pub fn Diary.unsaved_losses(self, earlier: Diary, later: Diary) -> List<Text> {
-  claim every roof: Roof {
-    own = @progress(roof)
-    is_replaced = with_changes(self, earlier, later).progress(roof) != own
-    result.has(key(roof)) == (own != earlier.progress(roof) and is_replaced)
-  }
-
-  later.roofs.keys().filter(name => {
-    earlier.roofs.get(name) != later.roofs.get(name)
-      and @saved_as(name) != earlier.saved_as(name)
-      and @saved_as(name) != later.saved_as(name)
-  })
-}
-
-fn with_changes(take diary: Diary, earlier: Diary, later: Diary) -> Diary {
-  diary.take_changes(earlier, later)
-  diary
 }

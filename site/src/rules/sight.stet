@@ -1,10 +1,10 @@
 // All that the page is told about a game. Until the aerial is bolted, that leaves out the delays
 // and the bearings, so no view can let them slip.
 import ./compass { Heading }
+import ./diary { Diary }
 import ./family { Relative, Trio }
 import ./game { Game }
 import ./generator { Roof, generate }
-import ./progress { Diary }
 import ./reception { Reach, Shout }
 
 // The reaches are no secret, since a pin's arc shows them. `finished` is the whole game, answers

@@ -1,7 +1,6 @@
 // Where the games are in the browser's storage. That has no lock, so tabs that shared a key would
 // write over each other's games, and each roof has its own.
-import ./generator { Roof }
-import ./progress
+import ./generator { Roof, RoofNumber, Weather }
 
 // Earlier versions kept every game here. It's still read, but never written.
 pub const old_diary_key = "diary"
@@ -14,10 +13,26 @@ pub const watched_prefix = "diary"
 // This has a digest of the damage that there was at the latest save.
 pub const known_damage_key = "known-damage"
 
-pub fn game_key(roof: Roof) -> Text { "{game_prefix}{progress.key(roof)}" }
+// A roof goes by this name in its keys, and in the old diary.
+pub fn name_of(roof: Roof) -> Text { "{roof.weather.name}-{roof.number}" }
+
+// Gives none for any other spelling, such as "calm-01", so that a roof has just one key.
+pub fn roof_named(name: Str) -> Roof? {
+  claim every roof: Roof { (result == roof) == (name == name_of(roof)) }
+
+  (weather, some(number)) = name.cut('-') else return none
+  roof = Roof {
+    weather: try Weather.from_name(weather),
+    number: try RoofNumber.of(try number.to_int()),
+  }
+
+  if name_of(roof) == name { roof } else { none }
+}
+
+pub fn game_key(roof: Roof) -> Text { "{game_prefix}{name_of(roof)}" }
 
 // A roof's damaged text is copied here before a new game takes its place.
-pub fn damaged_key(roof: Roof) -> Text { "damaged/{progress.key(roof)}" }
+pub fn damaged_key(roof: Roof) -> Text { "damaged/{name_of(roof)}" }
 
 pub fn holds_games(key: Str) -> Bool {
   claim if key == old_diary_key or any roof: Roof { key == game_key(roof) } { result }
