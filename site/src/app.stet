@@ -2,8 +2,8 @@ import widgets/dialog
 import widgets/toasts
 import ./keys
 import ./play
-import ./rules/diary
 import ./rules/generator
+import ./rules/progress
 import ./rules/sight
 import ./saves
 import ./views/coach { Coach, DisplacedAdvice }
@@ -18,10 +18,10 @@ import ./views/unsaved { UnsavedWarning }
 import ./views/verdict { Verdict }
 
 // No view or handler can get at a roof's answers, except through a Sight. Nor can one peek at them
-// with a bolted diary of its own making, since only the saved one is looked at.
+// with a bolted game of its own making, since only the saved one is looked at.
 claim never uses generator.generate except [sight.look]
 claim never uses sight.look except [saves.look, saves.awards_on, saves.hint_on]
-claim never uses diary.Diary.record except [play.record]
+claim never uses progress.Progress.record except [play.record]
 
 // Bolting is final, so it takes the player's yes, and goes through the action that asks for that.
 claim before saves.record(_, entry) { entry is not :bolt or dialog.confirm returned true }

@@ -4,36 +4,34 @@ import storage
 import widgets/toasts
 import ./rules/awards { Award }
 import ./rules/compass { Heading }
-import ./rules/diary { Diary }
 import ./rules/family { Trio }
 import ./rules/generator { Roof }
 import ./rules/neighbor { Hint }
 import ./rules/notes { Note }
-import ./rules/progress { Entry }
+import ./rules/progress { Entry, Progress }
 import ./rules/shelf { Shelf, read_game }
 import ./rules/sight { Sight }
 import ./rules/storage_keys { damaged_key, game_key, holds_games, known_damage_key, watched_prefix }
+import ./rules/unsaved { Unsaved }
 
 const retry_time = 10s
 
 // What the browser held when this tab last read it.
 var stored = Shelf.read(stored_texts())
 
-// These roofs' games are still to be written. Until they are, this tab goes by its own diary.
-var waiting = List<Roof>()
-var own_diary = Diary()
+// This tab's own games, which come before those in `stored` until they've been written.
+var unsaved = Unsaved()
 
-live diary = if @waiting.is_empty() { @stored.games } else { @own_diary }
 live other_tabs = storage.watch(watched_prefix, on.outside_change: read_again())
+live is_waiting = not @unsaved.waiting.roofs.is_empty()
 
-// A save can fail with nothing to lose, as when the only unsaved guess has been rubbed out again.
-pub live is_unsaved = @waiting.any(roof => @diary.progress(roof) != @stored.games.progress(roof))
+pub live is_unsaved = @unsaved.differs_from(@stored.games)
 
 task check_on_opening { tell_of_damage() }
 
 // A browser doesn't say when it has room again, and a bolted game has no next move to save it.
 task keep_trying {
-  run while not @waiting.is_empty()
+  run while @is_waiting
 
   loop {
     await sleep(retry_time)
@@ -43,33 +41,29 @@ task keep_trying {
 
 // Only a toast with a button can be taken back, which happens when this task stops.
 task tell_of_failure {
-  run while not @waiting.is_empty()
+  run while @is_waiting
 
   message = "Your changes couldn't be saved on this device."
   _ = await toasts.show_with_button(message, "Dismiss", kind: :error, duration: 0s)
 }
 
-pub fn look(roof: Roof) -> Sight { sight.look(@diary, roof) }
+fn game_on(roof: Roof) -> Progress { @unsaved.progress(@stored.games, roof) }
 
-pub fn notes_on(roof: Roof) -> Trio<Note> { @diary.notes(roof) }
+pub fn look(roof: Roof) -> Sight { sight.look(game_on(roof), roof) }
 
-pub fn awards_on(roof: Roof) -> List<Award> { awards.earned_on(@diary, roof) }
+pub fn notes_on(roof: Roof) -> Trio<Note> { game_on(roof).notes_in(roof.weather) }
 
-pub fn hint_on(roof: Roof) -> Hint? { neighbor.hint_on(@diary, roof) }
+pub fn awards_on(roof: Roof) -> List<Award> { awards.earned_on(game_on(roof), roof) }
 
-pub fn hint_count_on(roof: Roof) -> Int { @diary.progress(roof).hint_count() }
+pub fn hint_on(roof: Roof) -> Hint? { neighbor.hint_on(game_on(roof), roof) }
 
-pub fn is_behind(roof: Roof, linked: [Heading]) -> Bool { @diary.progress(roof).is_behind(linked) }
+pub fn hint_count_on(roof: Roof) -> Int { game_on(roof).hint_count() }
+
+pub fn is_behind(roof: Roof, linked: [Heading]) -> Bool { game_on(roof).is_behind(linked) }
 
 pub fn record(roof: Roof, entry: Entry) {
   read_again()
-  var changed = copy @diary
-  changed.record(roof, entry)
-  if changed.progress(roof) != @diary.progress(roof) {
-    @own_diary = changed
-    if not @waiting.has(roof) { @waiting.push(roof) }
-  }
-
+  @unsaved.record(@stored.games, roof, entry)
   save_waiting()
 }
 
@@ -96,26 +90,17 @@ fn read_again() {
   earlier = copy @stored
   @stored = Shelf.read(latest)
   if @stored.damage.any((key, text) => earlier.damage.get(key) != text) { tell_of_damage() }
-  give_way(earlier.games, @stored.games)
-}
-
-// Another tab's saved game wins over an unsaved one on the same roof.
-fn give_way(earlier: Diary, later: Diary) {
-  if @waiting.is_empty() { return }
-  for roof in @own_diary.unsaved_losses(earlier, later) {
+  for roof in @unsaved.give_way(earlier.games, @stored.games) {
     warn("Another tab's game replaced your unsaved one on {roof.in_words()}.")
   }
-
-  @own_diary.take_changes(earlier, later)
-  @waiting.retain(roof => not later.has_changed(earlier, roof))
 }
 
 fn save_waiting() {
-  for roof in copy @waiting {
-    game = json.encode(@own_diary.progress(roof))
-    if not write_game(roof, game) { continue }
-    @stored.put(game_key(roof), game)
-    @waiting.retain(other => other != roof)
+  for roof, game in copy @unsaved.waiting.roofs {
+    text = json.encode(game)
+    if not write_game(roof, text) { continue }
+    @stored.put(game_key(roof), text)
+    @unsaved.stop_waiting([roof])
     note_damage()
   }
 }

@@ -1,11 +1,11 @@
 // The four stars that a bolted aerial can earn.
 import ./compass { gap }
-import ./diary { Diary }
 import ./family { Relative, Trio }
 import ./game { Game }
 import ./generator { Roof, generate }
 import ./neighborhood { suits_everyone }
 import ./notes { Note }
+import ./progress { Progress }
 import ./sight { look }
 
 pub table Award | title: Str {
@@ -44,13 +44,14 @@ pub fn Award.is_earned(self, game: Game, notes: Trio<Note>, airtime: Int) -> Boo
 }
 
 // A roof's stars go by its own game, the player's own guesses and its own weather's airtime.
-pub fn earned_on(diary: Diary, roof: Roof) -> List<Award> {
-  spec saved = diary.progress(roof)
+pub fn earned_on(saved: Progress, roof: Roof) -> List<Award> {
+  spec guesses = saved.notes_in(roof.weather)
   claim every award: Award {
     result.has(award)
-      == award.is_earned(saved.resume(generate(roof)), diary.notes(roof), roof.weather.airtime)
+      == award.is_earned(saved.resume(generate(roof)), guesses, roof.weather.airtime)
   }
 
-  game = look(diary, roof).finished else return []
-  Award.all.filter(award => award.is_earned(game, diary.notes(roof), roof.weather.airtime))
+  game = look(saved, roof).finished else return []
+  notes = saved.notes_in(roof.weather)
+  Award.all.filter(award => award.is_earned(game, notes, roof.weather.airtime))
 }

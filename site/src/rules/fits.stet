@@ -1,11 +1,11 @@
 // What the shouts prove, without the player's guesses.
 import ./compass { Heading, all_headings, gap, notches }
 import ./deduction { explains_every_shout }
-import ./diary { Diary }
 import ./family { Relative, Trio }
 import ./game { Game }
 import ./generator { Roof }
 import ./neighborhood { Delay, max_delay, suits_everyone }
+import ./progress { Progress }
 import ./sight { Sight, look }
 
 pub data Fit { delay: Delay, bearing: Heading }
@@ -41,8 +41,8 @@ pub fn everyones_fits(seen: Sight) -> Trio<List<Fit>> {
   Trio { gran: fits_for(seen, :gran), dad: fits_for(seen, :dad), pip: fits_for(seen, :pip) }
 }
 
-pub proof fn fits_keep_to_the_weather(diary: Diary, roof: Roof, relative: Relative, fit: Fit) {
-  require fits_for(look(diary, roof), relative).has(fit)
+pub proof fn fits_keep_to_the_weather(saved: Progress, roof: Roof, relative: Relative, fit: Fit) {
+  require fits_for(look(saved, roof), relative).has(fit)
   claim fit.delay <= roof.weather.longest_delay
 }
 

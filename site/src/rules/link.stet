@@ -1,7 +1,7 @@
 // The turns in a game's link: the aerial's heading after each one, in degrees.
 import ./compass { Heading, all_headings, degrees }
-import ./diary { Diary }
 import ./generator { Roof }
+import ./progress { Progress, with_entry }
 import ./sight { look }
 
 pub fn write_turns(turns: [Heading]) -> Text { turns.map(heading => spelled(heading)).join(",") }
@@ -35,17 +35,11 @@ pub proof fn turns_read_back(turns: [Heading]) {
 }
 
 // In a new browser, a copied link gives the same moves and shouts as the game that it came from.
-pub proof fn carries_the_game(diary: Diary, roof: Roof) {
-  spec original = look(diary, roof)
+pub proof fn carries_the_game(saved: Progress, roof: Roof) {
+  spec original = look(saved, roof)
   claim read_turns(write_turns(original.turns())) is some(linked)
-    and look(new_diary_with(roof, linked), roof).path == original.path
-    and look(new_diary_with(roof, linked), roof).log == original.log
+    and look(with_entry(Progress(), :link(linked)), roof).path == original.path
+    and look(with_entry(Progress(), :link(linked)), roof).log == original.log
 
   turns_read_back(original.turns())
-}
-
-fn new_diary_with(roof: Roof, linked: List<Heading>) -> Diary {
-  var diary = Diary()
-  diary.record(roof, :link(linked))
-  diary
 }

@@ -1,11 +1,11 @@
 // The neighbor's hints. He's given only a Sight, so he knows no more than the player does.
 import ./compass { Heading, all_headings, nearest, wins_tie }
-import ./diary { Diary }
 import ./family { Relative, Trio }
 import ./fits { Fit, fits_for, has_safe_heading, is_fit, is_safe, safe_headings }
 import ./game { Game }
 import ./generator { Roof }
 import ./neighborhood { Delay, max_delay, suits_everyone }
+import ./progress { Progress }
 import ./sight { Sight, look }
 import ./telling { most_telling }
 
@@ -19,16 +19,15 @@ pub data Hint { findings: Trio<Finding>, advice: Advice, heading: Heading }
 const all_delays: List<Delay> = List.filled_by(max_delay, i => i + 1)
 
 // This is the only way to a hint, so there's none that the roof's game hasn't counted.
-pub fn hint_on(diary: Diary, roof: Roof) -> Hint? {
-  spec saved = diary.progress(roof)
+pub fn hint_on(saved: Progress, roof: Roof) -> Hint? {
   claim (result is not none) == saved.has_hint()
   claim if result is some(given) {
-    identical(given, hint(look(diary, roof)))
+    identical(given, hint(look(saved, roof)))
       and saved.hint_count() >= 1
-      and not look(diary, roof).is_bolted()
+      and not look(saved, roof).is_bolted()
   }
 
-  if diary.progress(roof).has_hint() { hint(look(diary, roof)) } else { none }
+  if saved.has_hint() { hint(look(saved, roof)) } else { none }
 }
 
 fn hint(seen: Sight) -> Hint {

@@ -16,7 +16,7 @@ import ./storage_keys { game_key, game_prefix, old_diary_key, roof_named }
 // read in full.
 pub type Shelf {
   pub readonly texts: Map<Text, Text> = Map(),
-  pub readonly games: Diary = Diary(),
+  pub readonly games: Diary = Diary {},
   pub readonly damage: Map<Text, Text> = Map(),
 }
 
@@ -26,7 +26,10 @@ pub fn Shelf.read(texts: Map<Text, Text>) -> Shelf {
   if texts.get(old_diary_key) is some(text) {
     shelf.texts[old_diary_key] = text
     (games, is_whole) = read_old_diary(text)
-    for name, game in games { shelf.games.put(roof_named(name) else continue, game) }
+    for name, game in games {
+      if roof_named(name) is some(roof) { shelf.games.roofs[roof] = game }
+    }
+
     if not is_whole { shelf.damage[old_diary_key] = text }
   }
 
@@ -51,10 +54,10 @@ pub fn Shelf.put(edit self, key: Str, text: Str) {
   @texts[key] = text
   if read_game(text) is some(game) {
     _ = @damage.swap_remove(key)
-    if roof_named(name) is some(roof) { @games.put(roof, game) }
+    if roof_named(name) is some(roof) { @games.roofs[roof] = game }
   } else {
     @damage[key] = text
-    if roof_named(name) is some(roof) { @games.remove(roof) }
+    if roof_named(name) is some(roof) { _ = @games.roofs.swap_remove(roof) }
   }
 }
 

@@ -1,9 +1,13 @@
 import ./generator { RoofNumber }
 import ./notes { blank_notes }
-import ./progress { Entry }
+import ./progress { Entry, with_entry }
 import ./storage_keys { name_of }
 
 fn calm(number: RoofNumber) -> Roof { Roof { weather: :calm, number } }
+
+fn record(edit diary: Diary, roof: Roof, entry: Entry) {
+  diary.roofs[roof] = with_entry(diary.progress(roof), entry)
+}
 
 fn as_old_diary(diary: Diary) -> Text {
   json.encode(OldDiary {
@@ -21,13 +25,13 @@ test "every game reads back from its own key, whatever the old diary had on that
   older: List<(Roof, Entry)>,
   newer: List<(Roof, Entry)>,
 ) {
-  var diary = Diary()
-  for (roof, entry) in older { diary.record(roof, entry) }
+  var diary = Diary {}
+  for (roof, entry) in older { record(edit diary, roof, entry) }
 
   var texts = Map<Text, Text>()
   texts[old_diary_key] = as_old_diary(diary)
   for (roof, entry) in newer + older[..older.size / 2] {
-    diary.record(roof, entry)
+    record(edit diary, roof, entry)
     texts[game_key(roof)] = json.encode(diary.progress(roof))
   }
 
@@ -88,8 +92,8 @@ test "hints outlast a bad delay, but one on a turn that wasn't taken is damage" 
 }
 
 test "the old diary reads back as it was saved" (entries: List<(Roof, Entry)>) {
-  var diary = Diary()
-  for (played, entry) in entries { diary.record(played, entry) }
+  var diary = Diary {}
+  for (played, entry) in entries { record(edit diary, played, entry) }
 
   shelf = with_old_diary(as_old_diary(diary))
   expect shelf.games == diary and shelf.damage.is_empty()

@@ -1,10 +1,10 @@
 // All that the page is told about a game. Until the aerial is bolted, that leaves out the delays
 // and the bearings, so no view can let them slip.
 import ./compass { Heading }
-import ./diary { Diary }
 import ./family { Relative, Trio }
 import ./game { Game }
 import ./generator { Roof, generate }
+import ./progress { Progress }
 import ./reception { Reach, Shout }
 
 // The reaches are no secret, since a pin's arc shows them. `finished` is the whole game, answers
@@ -59,16 +59,16 @@ pub proof fn tells_the_turns(game: Game, turn: Size) {
 }
 
 // However far a guess slides the shouts up the log, the first still has a move to be beside.
-pub proof fn no_guess_hides_a_shout(diary: Diary, roof: Roof, relative: Relative) {
-  claim (diary.notes(roof).get(relative).delay else 0) < look(diary, roof).drift_size()
+pub proof fn no_guess_hides_a_shout(saved: Progress, roof: Roof, relative: Relative) {
+  claim (saved.notes_in(roof.weather).get(relative).delay else 0) < look(saved, roof).drift_size()
 }
 
 // This is the page's only way to a roof's neighborhood, as app.stet claims.
-pub fn look(diary: Diary, roof: Roof) -> Sight {
+pub fn look(saved: Progress, roof: Roof) -> Sight {
   claim never panics
-  claim identical(result, Sight(diary.progress(roof).resume(generate(roof))))
+  claim identical(result, Sight(saved.resume(generate(roof))))
 
-  Sight(diary.progress(roof).resume(generate(roof)))
+  Sight(saved.resume(generate(roof)))
 }
 
 pub fn Sight.is_bolted(self) -> Bool { @finished is not none }
