@@ -21,10 +21,9 @@ pub type Shelf {
 }
 
 // A roof's own save counts, even a damaged one, and the old diary has the games on the rest.
-pub fn Shelf.read(texts: Map<Text, Text>) -> Shelf {
+pub fn Shelf.read(take texts: Map<Text, Text>) -> Shelf {
   var shelf = Shelf {}
   if texts.get(old_diary_key) is some(text) {
-    shelf.texts[old_diary_key] = text
     (games, is_whole) = read_old_diary(text)
     for name, game in games {
       if roof_named(name) is some(roof) { shelf.games.roofs[roof] = game }
@@ -33,13 +32,20 @@ pub fn Shelf.read(texts: Map<Text, Text>) -> Shelf {
     if not is_whole { shelf.damage[old_diary_key] = text }
   }
 
-  for key, text in texts { shelf.put(key, text) }
+  for key, text in texts { shelf.read_roofs_save(key, text) }
 
+  shelf.texts = texts
   shelf
 }
 
-// Takes in one roof's save without reading the others again. Any other key is ignored.
+// Takes in one roof's save without reading the others again.
 pub fn Shelf.put(edit self, key: Str, text: Str) {
+  @texts[key] = text
+  @read_roofs_save(key, text)
+}
+
+// Any key but a roof's is ignored.
+fn Shelf.read_roofs_save(edit self, key: Str, text: Str) {
   // A damaged save is noted and starts its roof afresh, and no save touches another roof's game.
   claim every roof: Roof {
     if key == game_key(roof) {
@@ -51,7 +57,6 @@ pub fn Shelf.put(edit self, key: Str, text: Str) {
   }
 
   name = key.strip_prefix(game_prefix) else return
-  @texts[key] = text
   if read_game(text) is some(game) {
     _ = @damage.swap_remove(key)
     if roof_named(name) is some(roof) { @games.roofs[roof] = game }
