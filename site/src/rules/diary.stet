@@ -13,5 +13,32 @@ pub fn Diary.progress(self, roof: Roof) -> Progress {
 
 // Lists the roofs whose game is new or different since an earlier diary.
 pub fn Diary.saved_since(self, earlier: Diary) -> List<Roof> {
+  claim every roof: Roof {
+    result.has(roof) == (@roofs.get(roof) is some(game) and earlier.roofs.get(roof) != game)
+  }
+
   @roofs.keys().filter(roof => earlier.roofs.get(roof) != @roofs.get(roof))
+}
+
+// Adds the games that an earlier diary has and a later one lacks.
+pub fn Diary.add_missing(edit self, earlier: Diary, later: Diary) {
+  claim every roof: Roof {
+    is_missing = earlier.roofs.has(roof) and not later.roofs.has(roof)
+    identical(
+      @roofs.get(roof),
+      if is_missing { earlier.roofs.get(roof) } else { (old @roofs).get(roof) },
+    )
+  }
+
+  for roof, game in earlier.roofs {
+    invariant every other: Roof {
+      is_added = earlier.roofs.has(other) and not later.roofs.has(other) and not _rest.has(other)
+      identical(
+        @roofs.get(other),
+        if is_added { earlier.roofs.get(other) } else { (old @roofs).get(other) },
+      )
+    }
+
+    if not later.roofs.has(roof) { @roofs[roof] = game }
+  }
 }

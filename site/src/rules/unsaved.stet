@@ -80,10 +80,7 @@ pub fn Unsaved.give_way(edit self, earlier: Diary, later: Diary) -> List<Roof> {
     own != earlier.progress(roof) and own != later.progress(roof)
   })
 
-  for roof, game in earlier.roofs {
-    if not later.roofs.has(roof) { @vanished.roofs[roof] = game }
-  }
-
+  @vanished.add_missing(earlier, later)
   @stop_waiting(changed)
   lost
 }
