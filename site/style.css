@@ -1,4 +1,5 @@
 @import "stet/look";
+@import "./layouts.css";
 
 @palette { color: #5566c8; buttons: ink }
 
@@ -29,17 +30,17 @@ dialog, .toast { background: var(--panel) }
 .toast:last-child { margin-bottom: 0.5rem }
 
 /* A toast keeps to the house's column. On the right, it would cover the log's newest rows. */
-@media (width > 70rem) {
+@variant wide {
   .toasts { --toasts-inset: auto auto 0.5rem 1.25rem; width: min(21rem, 26vw) }
 }
 
 /* In a smaller window, only the masthead can be spared. "Not saved" has its top left corner. */
-@media (width <= 70rem) {
+@variant narrow {
   .toasts { --toasts-inset: 0 0.6rem auto auto; width: fit-content; max-width: calc(100vw - 9rem) }
   .toast { margin-top: 0.25rem; padding-block: 0.25rem; line-height: 1.25 }
 }
 
-@media (width < 40rem) {
+@variant small-phone {
   .toasts { --toasts-inset: 1.25rem 0.6rem auto; width: auto; max-width: none }
 }
 

@@ -14,19 +14,19 @@ main.bolted { grid-template-columns: minmax(0, 6fr) minmax(0, 5fr) 22rem; gap: 1
 .rooftop { --around-dial: 22rem; display: grid; gap: 0.75rem }
 .bolted .rooftop { --around-dial: 23rem }
 
-@media (max-width: 70rem) {
+@variant narrow {
   main, main.bolted { grid-template: auto 1fr / minmax(0, 1fr) 23rem; gap: 0.75rem 1.25rem }
   .downstairs { position: static }
   .rooftop { grid-area: 1 / 1 / span 2 }
 }
 
 /* The log gives way here, so that the dial and a hint have as much room as on a phone. */
-@media (max-width: 48rem) {
+@variant cramped {
   .page { padding-inline: 0.6rem }
   main { grid-template-columns: minmax(21.25rem, 1fr) minmax(0, 23rem); column-gap: 0.6rem }
 }
 
-@media (max-width: 44rem) {
+@variant phone {
   main, main.bolted { grid-template: none / minmax(0, 1fr); gap: 0.4rem }
   .rooftop { position: static; grid-area: auto; gap: 0.3rem }
 
@@ -35,12 +35,12 @@ main.bolted { grid-template-columns: minmax(0, 6fr) minmax(0, 5fr) 22rem; gap: 1
 }
 
 /* Something that's taller than the window would stick with part of it out of reach. */
-@media (height < 38rem) {
+@variant low {
   .bolted .rooftop { position: static }
 }
 
 /* In a short window, such as a phone held sideways, the dial stays on the left while the rest scrolls. */
-@media (40rem <= width <= 70rem) and (height < 42rem) {
+@variant short {
   .page { padding-inline: 0.6rem }
 
   main:not(.bolted) {

@@ -107,8 +107,8 @@ test "in a narrow window, a gale's first hint moves no button, and Copy game lin
   expect not screen.boxes(".marking, .cell").any(part => part.overlaps(share))
 }
 
-// These are every so often from 360 up, and on both sides of each width where the layout changes.
-const widths = [360, 375, 430, 520, 639, 640, 704, 705, 736, 768, 900, 1120, 1121, 1200, 1920]
+// These are every so often from 360 up, and on both sides of each width in layouts.css.
+const widths = [360, 375, 430, 520, 639, 640, 704, 705, 736, 768, 769, 900, 1120, 1121, 1200, 1920]
 
 fn Screen.encloses(self, place: Str, contents: Str) -> Bool {
   outer = @tab.bounding_box(css(place))

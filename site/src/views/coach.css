@@ -7,7 +7,7 @@ h2 { margin: 0 0 0.2rem; font: italic 700 1.3rem var(--font-heading) }
 .displaced { height: 3lh; font-size: 0.85rem; line-height: 1.25; text-align: center }
 p { margin: 0; color: var(--haze); text-wrap: balance }
 
-@media (max-width: 44rem), (40rem <= width <= 70rem) and (height < 42rem) {
+@variant compact {
   h2 { font-size: 1.15rem }
   .words { font-size: 0.9rem; line-height: 1.3 }
 }

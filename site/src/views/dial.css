@@ -19,6 +19,6 @@ svg { display: block; width: 100% }
 .knob:active { cursor: grabbing }
 
 /* Unlike dvh, svh doesn't resize the dial as a phone's address bar comes and goes. */
-@media (max-width: 44rem) {
+@variant phone {
   .dial { width: min(100%, max(18rem, 100svh - var(--around-dial))) }
 }

@@ -65,7 +65,7 @@ p { position: absolute; margin: 0 }
 @keyframes pop { from { scale: 0 } }
 
 /* On a small screen the rooms go side by side, so that the shouts stay near the dial. */
-@media (max-width: 70rem) {
+@variant narrow {
   .house { max-width: 24rem }
   .rooms { grid-template-columns: repeat(3, minmax(0, 1fr)); gap: 0.3rem; margin: 0; padding: 0.3rem }
   svg { aspect-ratio: 8 / 7 }
@@ -76,7 +76,7 @@ p { position: absolute; margin: 0 }
 }
 
 /* On a phone the roof joins them, so that a turn needs no scrolling. */
-@media (max-width: 44rem), (40rem <= width <= 70rem) and (height < 42rem) {
+@variant compact {
   .house { display: grid; grid-template-columns: minmax(0, 1fr) minmax(0, 2fr); border-radius: 8px }
   .rooms { gap: 0.2rem; padding: 0.2rem }
   .who { top: 0; right: 0.25rem }
@@ -84,7 +84,7 @@ p { position: absolute; margin: 0 }
 }
 
 /* In a short window they get only the height that a turn can spare. */
-@media (40rem <= width <= 70rem) and (height < 42rem) {
+@variant short {
   .house { max-width: none; height: clamp(3.5rem, 100svh - 15.75rem, 6.5rem) }
   .house, .rooms { grid-template-rows: minmax(0, 1fr) }
   svg { height: 100%; aspect-ratio: auto }

@@ -62,11 +62,13 @@ small { color: #5d586e; font-size: 0.7rem; font-weight: 400 }
 @keyframes arrive { from { opacity: 0 } }
 
 /* During play the log scrolls by itself, so that the controls stay under the pointer. */
-@media screen and (width > 70rem) {
-  .notebook.open { max-height: calc(100dvh - 5rem); overflow-y: auto; scrollbar-width: thin }
-  .move { scroll-margin-bottom: 0.75rem }
+@variant wide {
+  @media screen {
+    .notebook.open { max-height: calc(100dvh - 5rem); overflow-y: auto; scrollbar-width: thin }
+    .move { scroll-margin-bottom: 0.75rem }
+  }
 }
 
-@media (max-width: 44rem) {
+@variant phone {
   .unplayed { display: none }
 }

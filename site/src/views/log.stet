@@ -1,5 +1,6 @@
 // The notebook: a column of the aerial's moves, and beside it a paper strip of each relative's
 // shouts.
+import ../layout
 import ../play
 import ../replay
 import ../rules/compass
@@ -17,7 +18,7 @@ pub view Notebook() {
     await next_draw()
 
     // In a narrower window, log.css doesn't let the log scroll, so this would move the whole page.
-    if Window.matches_media("(width > 70rem)") { Window.scroll_into_view("newest-move") }
+    if layout.is_wide() { Window.scroll_into_view("newest-move") }
   }
 
   <section

@@ -9,7 +9,7 @@ nav a:hover { color: var(--chalk) }
 nav a[aria-current] { background: var(--line); color: var(--chalk) }
 nav small { color: var(--gold) }
 
-@media (max-width: 44rem), (40rem <= width <= 70rem) and (height < 42rem) {
+@variant compact {
   header { gap: 0 0.25rem; padding-block: 0.3rem }
   h1 { margin-right: auto; font-size: 1.35rem }
   .roof { margin: 0; font-size: 0.8rem }
@@ -20,7 +20,7 @@ nav small { color: var(--gold) }
   header > :global(button svg) { width: 1.25rem; height: 1.25rem }
 }
 
-@media (40rem <= width <= 70rem) and (height < 42rem) {
+@variant short {
   header { flex-wrap: nowrap; gap: 0.5rem; height: 3rem; padding-block: 0; white-space: nowrap }
   h1, nav { margin-right: 0 }
   .roof { margin-right: auto; line-height: 1.1; white-space: normal }

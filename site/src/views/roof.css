@@ -29,10 +29,10 @@
 @keyframes flutter { to { rotate: 12deg } }
 @keyframes blow { from { translate: -400px } to { translate: 480px } }
 
-@media (max-width: 70rem) {
+@variant narrow {
   .scene { aspect-ratio: 360 / 192 }
 }
 
-@media (max-width: 44rem), (40rem <= width <= 70rem) and (height < 42rem) {
+@variant compact {
   .scene { --aerial-width: 1.25px; height: 100%; aspect-ratio: auto }
 }

@@ -13,6 +13,8 @@
 }
 
 /* A phone's dial is narrower than the controls, and this lines up with those. */
-@media (width < 40rem), (width <= 44rem) and (height >= 42rem) {
-  .share { --edge: calc(50% + min(14rem, 50vw - 0.6rem)) }
+@variant phone {
+  @variant not-short {
+    .share { --edge: calc(50% + min(14rem, 50vw - 0.6rem)) }
+  }
 }

@@ -18,6 +18,6 @@
   pointer-events: none;
 }
 
-@media (max-width: 70rem) {
+@variant narrow {
   .unsaved { left: 0.6rem; translate: none; padding-block: 0; font-size: 0.85rem }
 }
