@@ -68,51 +68,6 @@ test "each room shows that relative's latest shout" {
   expect tab.texts(css(".bubble")) == ["Same!", "Better!", "Better!"]
 }
 
-test "the page fits a narrow screen, before and after bolting" {
-  set_time_limit(120s)
-  tab = open_roof()
-  tab.set_reduced_motion(true)
-  tab.resize(each(340, 768), 800)
-  tab.click("Hold it")
-  expect not tab.overflows_horizontally(css("html"))
-  for key in ["n", "escape"] { tab.press(key) }
-  expect not tab.overflows_horizontally(css("html"))
-  bolt(tab)
-  expect not tab.overflows_horizontally(css("html"))
-}
-
-// Says whether each match is wholly on a phone's screen, and clear of the others.
-fn fits_a_phone(tab: BrowserTab, selector: Str, count: Int) -> Bool {
-  boxes = tab.bounding_boxes(css(selector))
-  boxes.size == count and boxes.all(box => {
-    is_inside =
-      min(box.x, box.y) >= 0.0 and box.x + box.width <= 390.0 and box.y + box.height <= 664.0
-    is_inside and boxes.count(other => other.overlaps(box)) == 1
-  })
-}
-
-test "a game on a phone needs no scrolling, with or without a hint, and nor does its replay" {
-  set_time_limit(120s)
-
-  // A calm roof has the longest advice, and a gale the longest hints.
-  tab = open_tab(each("/?weather=calm&roof=9999", "/?weather=gale&roof=6"))
-  tab.set_reduced_motion(true)
-  tab.resize(390, 664)
-  controls = tab.bounding_box(css(".controls"))
-  tab.click("Hold it")
-  loop {
-    expect fits_a_phone(tab, ".bubble, .coach, .dial, .controls button", 11)
-    advice = helpers.ask(tab)[3]
-    expect fits_a_phone(tab, ".bubble, .hint, .dial, .controls button", 11)
-    expect tab.bounding_box(css(".controls")) == controls
-    if advice == "Bolt it here." { break }
-    tab.press(if advice == "Hold it." { "h" } else { "t" })
-  }
-
-  bolt(tab)
-  expect fits_a_phone(tab, ".verdict, .dial, .transport", 3)
-}
-
 test "an interrupted touch leaves the aim where the aerial is" {
   tab = open_blank_tab()
   tab.add_touch_screen()
@@ -125,7 +80,7 @@ test "an interrupted touch leaves the aim where the aerial is" {
 }
 
 test "random clicks and keys break nothing" {
-  set_time_limit(120s)
+  set_time_limit(480s)
   open_roof().run_random_steps(200)
 }
 

@@ -1,32 +1,14 @@
 // What's on the screen in windows of different sizes.
-import test_tabs { BoundingBox, BrowserTab, css, open_blank_tab, wait }
-import ./helpers { copied_message, damage_message, failure_message, moves }
+import test_tabs { css, wait }
+import ./helpers {
+  ask, bolt, copied_message, damage_message, failure_message, hint, moves, open_roof, turn_to,
+}
+import ./measuring { Screen, blank_screen, desktop, notices, phone }
 
 with test_tabs
 
 // README.md promises these.
-const promised_sizes = [(390, 664), (844, 340), (1024, 550), (1280, 800)]
-
-data Screen { tab: BrowserTab, width: F64, height: F64 }
-
-fn blank_screen(size: (Int, Int)) -> Screen {
-  tab = open_blank_tab()
-  tab.set_reduced_motion(true)
-  tab.resize(size.0, size.1)
-  Screen { tab, width: F64(size.0), height: F64(size.1) }
-}
-
-fn Screen.boxes(self, selector: Str) -> List<BoundingBox> { @tab.bounding_boxes(css(selector)) }
-
-// Says whether there are so many matches, each wholly on the screen and clear of the others.
-fn Screen.shows(self, selector: Str, count: Int) -> Bool {
-  boxes = @boxes(selector)
-  boxes.size == count and boxes.all(box => {
-    is_inside =
-      min(box.x, box.y) >= 0.0 and box.x + box.width <= @width and box.y + box.height <= @height
-    is_inside and boxes.count(other => other.overlaps(box)) == 1
-  })
-}
+const promised_sizes = [phone, (844, 340), (1024, 550), desktop]
 
 test "a short window shows the shouts, the hint, the dial and its buttons, and scrolls to the log" {
   set_time_limit(120s)
@@ -45,44 +27,47 @@ test "a short window shows the shouts, the hint, the dial and its buttons, and s
   expect tab.texts(css(".dad output")) == ["1"]
 }
 
-test "no turn of a game needs scrolling or moves a button, in windows short and tall" {
+test "the page fits a narrow screen, before and after bolting" {
+  set_time_limit(120s)
+  tab = open_roof()
+  tab.set_reduced_motion(true)
+  tab.resize(each(340, 768), 800)
+  tab.click("Hold it")
+  expect not tab.overflows_horizontally(css("html"))
+  for key in ["n", "escape"] { tab.press(key) }
+  expect not tab.overflows_horizontally(css("html"))
+  bolt(tab)
+  expect not tab.overflows_horizontally(css("html"))
+}
+
+test "no turn of a game needs scrolling or moves a button, nor does a phone's replay" {
   set_time_limit(120s)
   others = [(667, 375), (932, 400), (800, 600), (800, 680), (1280, 550), (768, 1024)]
-  screen = blank_screen(each(promised_sizes[..] + others))
+  size = each(promised_sizes[..] + others)
+  is_by_click = size == phone and each(false, true)
+  screen = blank_screen(size)
   tab = screen.tab
 
   // A calm roof has the longest advice, and a gale the longest hints.
   tab.visit(each("/?weather=calm&roof=9999", "/?weather=gale&roof=6"))
-  buttons = screen.boxes(".controls button")
-  tab.press("h")
+  controls = screen.boxes(".controls, .controls button")
+  if is_by_click { tab.click("Hold it") } else { tab.press("h") }
   loop {
+    expect screen.shows(".bubble, .coach, .dial, .controls button", 11)
     expect screen.shows(".bubble, .coach h2, .words p, .dial, .controls button", 12)
-    tab.press("n")
+    if is_by_click { tab.click("Ask the neighbor") } else { tab.press("n") }
     expect screen.shows(".bubble, .coach h2, .hint, .dial, .controls button", 12)
-    expect screen.boxes(".controls button") == buttons
-    advice = helpers.hint(tab)[3]
+    expect screen.boxes(".controls, .controls button") == controls
+    advice = hint(tab)[3]
     if advice == "Bolt it here." { break }
     tab.press(if advice == "Hold it." { "h" } else { "t" })
   }
 
   expect not tab.overflows_horizontally(css("html"))
-}
-
-// Scrolls down the page, and says whether each match was wholly on the screen at some point.
-fn Screen.scrolls_past(self, selector: Str) -> Bool {
-  var is_seen = @boxes(selector).map(_ => false)
-  @tab.scroll_by(css("main"), 0.0, -5000.0)
-  for _ in 0..25 {
-    wait(1s)
-    for place, box in @boxes(selector) {
-      if box.y >= 0.0 and box.y + box.height <= @height { is_seen[place] = true }
-    }
-
-    if not is_seen.has(false) { return true }
-    @tab.scroll_by(css("main"), 0.0, @height / 3.0)
+  if size == phone {
+    bolt(tab)
+    expect screen.shows(".verdict, .dial, .transport", 3)
   }
-
-  false
 }
 
 test "in a short window, the whole log and all that follows the bolt can be scrolled to" {
@@ -90,35 +75,40 @@ test "in a short window, the whole log and all that follows the bolt can be scro
   screen = blank_screen(each((844, 340), (1024, 550)))
   screen.tab.visit("/?weather=gale&roof=6&turns={List.filled(10, "0,180").join(",")}")
   expect screen.scrolls_past(".guesses, .move, .shout")
-  helpers.bolt(screen.tab)
+  bolt(screen.tab)
   expect screen.scrolls_past(".verdict, .dial, .transport, .next, .cabinet, .frame, .move")
   expect not screen.tab.overflows_horizontally(css("html"))
 }
 
-test "in a narrow window, a gale's first hint moves no button, and Copy game link covers nothing" {
+fn copy_link_covers_nothing(screen: Screen) -> Bool {
+  screen.are_apart(".share", ".marking, .cell, .coach, .controls, .notebook, .house")
+}
+
+test "Copy game link comes into view and moves nothing, and the first hint moves no button" {
   set_time_limit(120s)
-  screen = blank_screen((each(720, 360, 390, 705, 744, 768, 1280), 800))
-  screen.tab.visit("/?weather=gale&roof=6&turns=0")
+  others = [340, 360, 390, 705, 720, 744, 768].map(width => (width, 800))
+  screen = blank_screen(each(others + [phone, desktop]))
+  tab = screen.tab
+  tab.visit("/?weather=gale&roof=6")
+  before = screen.boxes(".dial, .controls button")
+  is_hold = each(true, false)
+  if is_hold { tab.press("h") } else { tab.visit("/?weather=gale&roof=6&turns=0") }
+  expect screen.boxes(".dial, .controls button") == before
+  expect screen.shows(".share", 1) and copy_link_covers_nothing(screen)
+
   buttons = screen.boxes("button")
-  lines = ["Gran", "Dad", "Pip"].map(who => "{who}: 1, 2, 3, 4 or 5 behind, 23 bearings")
-  expect helpers.ask(screen.tab) == lines + ["Try 30°."]
-  expect screen.boxes("button") == buttons
-  share = screen.tab.bounding_box("Copy game link")
-  expect not screen.boxes(".marking, .cell").any(part => part.overlaps(share))
+  if is_hold {
+    tab.press("n")
+  } else {
+    lines = ["Gran", "Dad", "Pip"].map(who => "{who}: 1, 2, 3, 4 or 5 behind, 23 bearings")
+    expect ask(tab) == lines + ["Try 30°."]
+  }
+
+  expect screen.boxes("button") == buttons and copy_link_covers_nothing(screen)
 }
 
 // These are every so often from 360 up, and on both sides of each width in layouts.css.
 const widths = [360, 375, 430, 520, 639, 640, 704, 705, 736, 768, 769, 900, 1120, 1121, 1200, 1920]
-
-fn Screen.encloses(self, place: Str, contents: Str) -> Bool {
-  outer = @tab.bounding_box(css(place))
-  @boxes(contents).all(inner => {
-    inner.x >= outer.x - 0.5
-      and inner.y >= outer.y - 0.5
-      and inner.x + inner.width <= outer.x + outer.width + 0.5
-      and inner.y + inner.height <= outer.y + outer.height + 0.5
-  })
-}
 
 test "at any size, a hint moves no button, and Copy game link covers nothing" {
   set_time_limit(4m)
@@ -145,20 +135,16 @@ test "at any size, a hint moves no button, and Copy game link covers nothing" {
     expect screen.boxes("button, select") == buttons[place]
     expect screen.encloses(".words", ".hint, .hint li, .hint p")
     expect not tab.overflows_horizontally(css("html, .hint, .hint li"))
-    share = tab.bounding_box("Copy game link")
-    covered = ".marking, .cell, .coach, .controls, .notebook, .house"
-    expect not screen.boxes(covered).any(part => part.overlaps(share))
+    expect copy_link_covers_nothing(screen)
   }
 }
-
-const notices = ".toast, #notices, .unsaved"
 
 test "Copied and a link's warning leave the buttons clear, and a hold leaves the warning" {
   set_time_limit(120s)
   screen = blank_screen(each(promised_sizes))
   tab = screen.tab
   tab.visit("/?weather=breezy&roof=1")
-  helpers.turn_to(tab, 180)
+  turn_to(tab, 180)
   tab.click("Aim clockwise")
   tab.click("Copy game link")
   expect tab.is_visible(copied_message) and tab.is_visible("Turn to 195°")
@@ -174,7 +160,7 @@ test "Copied and a link's warning leave the buttons clear, and a hold leaves the
 
 test "on a phone, damage, a failed save and “Not saved” can all be read, and dismissed" {
   set_time_limit(120s)
-  screen = blank_screen((390, 664))
+  screen = blank_screen(phone)
   tab = screen.tab
   tab.store(:local, "diary", `{"roofs":{"breezy-1":{"turns":[99]}}}`)
   tab.visit("/?weather=breezy&roof=1")

@@ -1,46 +1,42 @@
-import test_tabs { BrowserTab, css, open_tab, wait }
+import test_tabs { css, open_tab, wait }
 import ../helpers { guess_delay }
+import ../measuring { Screen, blank_screen, desktop }
 
 with test_tabs
 
-// Says whether every match is wholly in a window 800 high, and clear of whatever could cover it.
-fn is_in_view(tab: BrowserTab, selector: Str, covers: Str = ".toast, #notices, .unsaved") -> Bool {
-  over = if tab.count(css(covers)) > 0 { tab.bounding_boxes(css(covers)) } else { [] }
-  tab.bounding_boxes(css(selector)).all(box => {
-    box.y >= 0.0 and box.y + box.height <= 800.0 and not over.any(cover => cover.overlaps(box))
-  })
-}
-
-fn shows_row(tab: BrowserTab, selector: Str) -> Bool {
-  paper = tab.bounding_box(css(".notebook"))
-  is_in_view(tab, selector)
-    and is_in_view(tab, selector, covers: ".heads")
-    and tab.bounding_boxes(css(selector)).all(box => box.y + box.height <= paper.y + paper.height)
+// The log's heads stay at its top, over any rows that have been scrolled up there.
+fn shows_row(screen: Screen, selector: Str, count: Int) -> Bool {
+  screen.shows(selector, count)
+    and screen.are_apart(selector, ".heads")
+    and screen.encloses(".notebook", selector, slack: 0.0)
 }
 
 test "a long log shows its newest shouts beside the dial, and scrolls back to its first" {
   set_time_limit(120s)
-  tab = open_tab("/?weather=gale&roof=1")
+  screen = blank_screen(desktop, is_animated: true)
+  tab = screen.tab
+  tab.visit("/?weather=gale&roof=1")
   for _ in 0..30 { tab.press("h") }
-  expect shows_row(tab, ".shout:nth-child(30)") and is_in_view(tab, ".stepper button, .dial")
+  expect shows_row(screen, ".shout:nth-child(30)", 3) and screen.shows(".stepper button, .dial", 7)
   tab.scroll_by(css(".gran .shout:nth-child(30)"), 0.0, -2000.0)
   wait(1s)
-  expect shows_row(tab, ".shout:first-child")
+  expect shows_row(screen, ".shout:first-child", 3)
   expect tab.texts(css(".shout:first-child")) == ["1 Worse", "1 Better", "1 Same"]
 
   // Lining up the early rows takes guesses, so those leave the log where it is.
   guess_delay(tab, "Dad", 5)
   wait(1s)
-  expect shows_row(tab, ".shout:first-child")
+  expect shows_row(screen, ".shout:first-child", 3)
   tab.reload()
-  expect shows_row(tab, ".shout:nth-child(30)")
+  expect shows_row(screen, ".shout:nth-child(30)", 3)
 }
 
 test "every turn leaves its row, its shouts, + and − and the dial in view, and no control moved" {
   set_time_limit(120s)
   (weather, longest, has_messages) = each(("calm", 3, false), ("gale", 5, true))
-  tab = open_tab("/?weather={weather}&roof=1")
-  tab.set_reduced_motion(true)
+  screen = blank_screen(desktop)
+  tab = screen.tab
+  tab.visit("/?weather={weather}&roof=1")
   if has_messages {
     tab.store(:local, "diary", "damaged")
     tab.set_storage_full(true)
@@ -52,8 +48,8 @@ test "every turn leaves its row, its shouts, + and − and the dial in view, and
     if turn % 4 == 0 { tab.scroll_by(css(".heads"), 0.0, -2000.0) }
     tab.press("right")
     tab.press(if turn % 3 == 0 { "h" } else { "t" })
-    expect shows_row(tab, ".move:nth-child({longest + turn}), .shout:nth-child({turn})")
-    expect is_in_view(tab, ".stepper button, .dial")
+    expect shows_row(screen, ".move:nth-child({longest + turn}), .shout:nth-child({turn})", 4)
+    expect screen.shows(".stepper button, .dial", 7)
     expect tab.bounding_box(css(".controls")) == controls
   }
 }
@@ -69,8 +65,9 @@ test "on a narrow screen, a turn doesn't scroll the page away from the dial" {
 
 test "a hint is in view with the newest row, + and − and the dial, and moves no control" {
   set_time_limit(120s)
-  tab = open_tab("/?weather=gale&roof=6")
-  tab.set_reduced_motion(true)
+  screen = blank_screen(desktop)
+  tab = screen.tab
+  tab.visit("/?weather=gale&roof=6")
   tab.store(:local, "diary", "damaged")
   tab.set_storage_full(true)
   controls = tab.bounding_box(css(".controls"))
@@ -78,8 +75,9 @@ test "a hint is in view with the newest row, + and − and the dial, and moves n
     if turn % 12 == 0 {
       tab.press("n")
       expect tab.count(css(".hint")) == 1
-      expect is_in_view(tab, ".hint, .stepper button, .dial, .controls")
-      expect shows_row(tab, ".move:nth-child({5 + turn}), .shout:nth-child({turn})")
+      expect screen.shows(".hint, .stepper button, .dial, .controls", 9)
+      row = ".move:nth-child({5 + turn}), .shout:nth-child({turn})"
+      expect shows_row(screen, row, if turn == 0 { 1 } else { 4 })
       expect tab.bounding_box(css(".controls")) == controls
     }
 

@@ -30,25 +30,6 @@ test "the button is there from the first turn until the bolt" {
   expect not tab.is_visible("Copy game link")
 }
 
-test "the button is on the screen, moves nothing, and covers no marking or control" {
-  set_time_limit(120s)
-  (width, height) = each((1280, 800), (390, 664), (340, 800))
-  tab = open_tab("/?weather=gale&roof=6")
-  tab.set_reduced_motion(true)
-  tab.resize(width, height)
-  promised = css(".dial, .controls button")
-  before = tab.bounding_boxes(promised)
-  tab.press("h")
-  expect tab.bounding_boxes(promised) == before
-
-  box = tab.bounding_box("Copy game link")
-  expect box.x + box.width <= F64(width) and box.y + box.height <= F64(height)
-  expect not tab.bounding_boxes(css(".marking, .cell, .controls")).any(other => other.overlaps(box))
-
-  tab.press("n")
-  expect tab.bounding_box("Copy game link") == box
-}
-
 test "How to play explains the button" {
   tab = open_roof()
   tab.click("How to play")
