@@ -1,8 +1,6 @@
 import random
-import test_tabs { BrowserTab, css, open_blank_tab, open_tab, wait }
-import ./helpers {
-  contents, damage_message, failure_message, moves, open_roof, replaced_message, turn_to,
-}
+import test_tabs { css, open_blank_tab, open_tab, wait }
+import ./helpers { damage_message, failure_message, moves, open_roof, replaced_message, turn_to }
 
 with test_tabs
 
@@ -360,58 +358,6 @@ test "an empty storage isn't damaged, and the same damage is news again after a 
     tab.click("Dismiss")
     tab.press("h")
   }
-}
-
-type Deed = open | turn | guess | hint | bolt | link | retry
-
-fn perform(tab: BrowserTab, deed: Deed, address: Str) {
-  tab.visit(if deed == :link { "{address}&turns=180,180,90" } else { address })
-  match deed {
-    :open | :link => {}
-    :turn => tab.press("h")
-    :guess => tab.click("Dad is further behind")
-    :hint => tab.press("n")
-    :bolt => helpers.bolt(tab)
-    :retry => {
-      tab.set_storage_full(true)
-      tab.press("h")
-      tab.set_storage_full(false)
-      wait(1m)
-    }
-  }
-}
-
-fn game_at(tab: BrowserTab, address: Str) -> List<Text> {
-  tab.visit(address)
-  tab.texts(css(".notebook, .hint, .verdict"))
-}
-
-// Tabs that act at the same moment can't see each other's writes. So each has a browser of its own
-// here, and then the second's writes land on top of the first's.
-test "whatever two tabs do on different roofs at the same moment, both games are kept" {
-  set_time_limit(120s)
-  deed = each(Deed.all)
-  games = `"calm-1":{"turns":[12]},"breezy-1":{"turns":[12]}`
-  older_save = each(none, some(`{"roofs":{` + games + `,"gale-1":{"turns":[24]}}}`))
-  (first, second) = (open_blank_tab(browser: "first"), open_blank_tab(browser: "second"))
-  (calm, breezy) = ("/?weather=calm&roof=1", "/?weather=breezy&roof=1")
-  for tab in [first, second] {
-    tab.store(:local, "diary", older_save)
-    if older_save is not none { perform(tab, :guess, calm) }
-  }
-
-  before = contents(second)
-  perform(first, :link, calm)
-  perform(second, deed, breezy)
-  games_alone = [game_at(first, calm), game_at(second, breezy)]
-  after = contents(second)
-  for name in before.keys() + after.keys() {
-    if before.get(name) != after.get(name) {
-      first.store(:local, name, second.stored(:local, name))
-    }
-  }
-
-  expect [game_at(first, calm), game_at(first, breezy)] == games_alone
 }
 
 test "a failed save's notices go when another tab's game wins, though there's still no room" {

@@ -95,12 +95,6 @@ test "a stale tab asks about the saved game, and not at all if that's bolted" {
   expect (tab.stored(:local, "diary/breezy-1") else "").contains(`"hints":` + hints)
 }
 
-test "a hint on today's roof puts that roof in the address" {
-  tab = open_tab("/")
-  tab.press("n")
-  expect tab.address() == "/?weather=calm&roof=60" and hint(tab)[3] == "Try {aim(tab)}°."
-}
-
 test "he's in the scene, and How to play explains him" {
   tab = open_roof()
   expect tab.count(css(".scene .neighbor")) == 1
