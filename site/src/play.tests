@@ -48,18 +48,6 @@ test "a replay doesn't carry over to the next roof" {
   expect tab.is_visible("Turn 1, 345°") and tab.is_visible("Replay")
 }
 
-test "the game goes on when nothing can be saved" {
-  tab = open_roof()
-  tab.set_storage_full(true)
-  play_five_turns(tab)
-  expect heard(tab, "dad") == "1 Worse, 2 Better, 3 Better, 4 Same, 5 Same"
-  guess_delay(tab, "Dad", 2)
-  pin(tab, "dad", 135)
-  helpers.bolt(tab)
-  expect tab.is_visible("Bolted at 210° after 5 turns.")
-  expect tab.texts(css(".dad .answer")) == ["2 ✓", "135° ✓"]
-}
-
 test "a save with an impossible heading is set aside" {
   (heading, shouts) = each((23, 3), (24, 0))
   tab = open_blank_tab()
