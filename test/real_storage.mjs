@@ -135,7 +135,7 @@ async function openLinksTogether(weathers, delay, apart) {
 const breezyOne = "weather=breezy&roof=1"
 const damagedGame = `{"turns":[1,2,24],"is_bolted":false,"notes":{"gran":{},"dad":{},"pip":{}},"hints":[]}`
 
-async function holdBesideDamageWithNoRoom() {
+async function holdBesideDamagedOldDiaryWithNoRoom() {
   await inNewBrowser(async openTab => {
     const [tab, damaged] = [await openTab(), `{"roofs":{"calm-3":${damagedGame}}}`]
     await tab.visit(breezyOne)
@@ -177,7 +177,7 @@ async function holdAfterDamage(damagedRoof, damage, room) {
 }
 
 try {
-  await holdBesideDamageWithNoRoom()
+  await holdBesideDamagedOldDiaryWithNoRoom()
   for (const roof of [breezyOne, "weather=calm&roof=3"]) {
     for (const damage of [text => text.replace("12,6", "12,24"), text => text.slice(0, 30)]) {
       for (const room of [0, 100, 1000]) await holdAfterDamage(roof, damage, room)

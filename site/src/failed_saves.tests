@@ -2,8 +2,8 @@
 import random
 import test_tabs { css, open_tab, wait }
 import ./helpers {
-  failure_message, guess_delay, heard, moves, open_roof, pin, play_five_turns, replaced_message,
-  turn_to,
+  failure_message, guess_delay, heard, moves, old_diary_key, open_roof, pin, play_five_turns,
+  replaced_message, turn_to,
 }
 
 with test_tabs
@@ -294,7 +294,7 @@ test "the page says once that a game was replaced, and only if something unsaved
     ("diary/breezy-1", `{}`, 1),
     ("diary/breezy-1", `{"turns":[20]}`, 0),
     ("diary/gale-1", `{"turns":[14]}`, 0),
-    ("diary", `{"roofs":{"breezy-1":{"turns":[14]}}}`, 1),
+    (old_diary_key, `{"roofs":{"breezy-1":{"turns":[14]}}}`, 1),
   )
   tab = open_roof()
   tab.set_storage_full(true)

@@ -14,6 +14,9 @@ pub const damage_message = "A saved game couldn't be read."
 pub const failure_message = "Your changes couldn't be saved on this device."
 pub const replaced_message = "Another tab's game replaced your unsaved one on breezy roof 1."
 
+// Earlier versions saved every game under this key. Today each has its own, as in "diary/breezy-1".
+pub const old_diary_key = "diary"
+
 // The log's rows for the player's turns, which come after the wind's.
 pub const own_moves = ".move:not(.early)"
 

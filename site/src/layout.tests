@@ -162,7 +162,7 @@ test "on a phone, damage, a failed save and “Not saved” can all be read, and
   set_time_limit(120s)
   screen = blank_screen(phone)
   tab = screen.tab
-  tab.store(:local, "diary", `{"roofs":{"breezy-1":{"turns":[99]}}}`)
+  tab.store(:local, "diary/breezy-1", `{"turns":[99]}`)
   tab.visit("/?weather=breezy&roof=1")
   tab.set_storage_full(true)
   tab.press("n")
@@ -184,7 +184,7 @@ fn open_with_notices(size: (Int, Int), causes: [Cause]) -> Screen {
   screen = blank_screen(size)
   tab = screen.tab
   tab.visit("{last_roof}&turns=180")
-  if causes.has(:damage) { tab.store(:local, "diary", "damaged") }
+  if causes.has(:damage) { tab.store(:local, "diary/calm-3", "damaged") }
   if causes.has(:bad_link) { tab.visit("{last_roof}&turns=north") }
   if causes.has(:kept_game) { tab.visit("{last_roof}&turns=90") }
   if causes.has(:replaced_game) {

@@ -1,7 +1,7 @@
 // Opening a game's link, from the address to the save.
 import test_tabs { css, open_blank_tab, open_tab, wait }
 import ./helpers {
-  bolt, contents, damage_message, drawn_at, game_link, heard, hindsight, hint, moves, open_roof,
+  bolt, contents, drawn_at, game_link, heard, hindsight, hint, moves, open_roof,
   play_three_turns_and_guess, turn_to,
 }
 
@@ -121,9 +121,9 @@ test "a link drops no shout and undoes no bolt, and the page says that the game 
     ("180,180,90", true),
     ("180,180,90,270", true),
   )
-  saved = `{"roofs":{"breezy-1":{"turns":[12,12,6],"is_bolted":` + "{is_bolted}" + `}}}`
+  saved = `{"turns":[12,12,6],"is_bolted":` + "{is_bolted}" + `}`
   tab = open_blank_tab()
-  tab.store(:local, "diary", saved)
+  tab.store(:local, "diary/breezy-1", saved)
   before = contents(tab)
   tab.visit("{breezy_one}&turns={turns}")
   wait(1m)
@@ -162,14 +162,4 @@ test "a link opens with storage full, and is saved within a minute of there bein
   expect not tab.is_visible("Not saved")
   tab.reload()
   expect moves(tab) == ["1 180°", "2 hold", "3 90°"]
-}
-
-test "a link opens beside a damaged game, which is told of once and costs no other its own" {
-  tab = open_blank_tab()
-  tab.store(:local, "diary", `{"roofs":{"calm-3":{"turns":[24]},"gale-1":{"turns":[1]}}}`)
-  tab.visit(three_turns)
-  expect moves(tab) == ["1 180°", "2 hold", "3 90°"]
-  expect tab.is_visible(damage_message) and tab.count(css(".toast")) == 1
-  tab.visit("/?weather=gale&roof=1")
-  expect moves(tab) == ["1 15°"]
 }

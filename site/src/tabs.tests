@@ -1,6 +1,8 @@
 // Tabs that share the browser's games. What they do when a save fails is in failed_saves.tests.
 import test_tabs { BrowserTab, css, open_blank_tab, open_tab, wait }
-import ./helpers { contents, drawn_at, guess_delay, heard, moves, open_roof, pin, turn_to }
+import ./helpers {
+  contents, drawn_at, guess_delay, heard, moves, old_diary_key, open_roof, pin, turn_to,
+}
 
 with test_tabs
 
@@ -159,12 +161,12 @@ test "whatever two tabs do on different roofs at the same moment, both games are
   set_time_limit(120s)
   deed = each(Deed.all)
   games = `"calm-1":{"turns":[12]},"breezy-1":{"turns":[12]}`
-  older_save = each(none, some(`{"roofs":{` + games + `,"gale-1":{"turns":[24]}}}`))
+  old_diary = each(none, some(`{"roofs":{` + games + `,"gale-1":{"turns":[24]}}}`))
   (first, second) = (open_blank_tab(browser: "first"), open_blank_tab(browser: "second"))
   (calm, breezy) = ("/?weather=calm&roof=1", "/?weather=breezy&roof=1")
   for tab in [first, second] {
-    tab.store(:local, "diary", older_save)
-    if older_save is not none { perform(tab, :guess, calm) }
+    tab.store(:local, old_diary_key, old_diary)
+    if old_diary is not none { perform(tab, :guess, calm) }
   }
 
   before = contents(second)

@@ -40,7 +40,7 @@ test "following him from any position ends with three pictures" (roof: Roof, tur
   expect suits_everyone(game.neighborhood.viewers, game.heading())
 }
 
-// The plain model, from the ticket's words. It plays each supposed viewer through the whole path.
+// The plain model, from README.md's rules. It plays each supposed viewer through the whole path.
 fn shouts_along(path: [Heading], longest: Int, fit: Fit) -> List<Shout> {
   supposed = Transmitter { bearing: fit.bearing, reach: 3 }
   List.filled_by(path.size - longest - 1, turn => {

@@ -111,3 +111,11 @@ test "whatever the old diary has for one roof, the games on the others are kept"
   expect shelf.games.roofs.get(calm(1)) == earlier and shelf.games.roofs.get(calm(3)) == later
   expect shelf.damage.has("diary") == not shelf.games.roofs.has(calm(2))
 }
+
+test "a delay that no weather allows costs a game in the old diary only that guess" {
+  delay = each("6", "0", "-1", "2.5", "1e30")
+  game = `{"turns":[12,6],"notes":{"gran":{"delay":?,"pin":6},"dad":{"delay":1},"pip":{}}}`
+  shelf = with_old_diary(`{"roofs":{"calm-1":` + game.replace("?", delay) + `}}`)
+  expect shelf.damage.is_empty()
+  expect shelf.games.progress(calm(1)) == read_game(game.replace("?", "null"))
+}

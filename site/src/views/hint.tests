@@ -109,7 +109,7 @@ test "he answers after 500 turns that have ruled nothing out" {
   set_time_limit(120s)
   tab = open_tab("/?weather=calm&roof=1")
   holds = List.filled(500, "4").join(",")
-  tab.store(:local, "diary", `{"roofs":{"calm-1":{"turns":[` + holds + `]}}}`)
+  tab.store(:local, "diary/calm-1", `{"turns":[` + holds + `]}`)
   tab.press("n")
   expect hint(tab)[2..] == ["Pip: 1, 2 or 3 behind, 24 bearings", "Try 90°."]
 }

@@ -38,7 +38,7 @@ test "every turn leaves its row, its shouts, + and − and the dial in view, and
   tab = screen.tab
   tab.visit("/?weather={weather}&roof=1")
   if has_messages {
-    tab.store(:local, "diary", "damaged")
+    tab.store(:local, "diary/calm-3", "damaged")
     tab.set_storage_full(true)
   }
 
@@ -68,7 +68,7 @@ test "a hint is in view with the newest row, + and − and the dial, and moves n
   screen = blank_screen(desktop)
   tab = screen.tab
   tab.visit("/?weather=gale&roof=6")
-  tab.store(:local, "diary", "damaged")
+  tab.store(:local, "diary/calm-3", "damaged")
   tab.set_storage_full(true)
   controls = tab.bounding_box(css(".controls"))
   for turn in 0..=24 {

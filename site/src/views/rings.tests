@@ -82,7 +82,7 @@ test "the log's list of bearings marks the ones that fit" {
 test "the replay's rings go by the true delays, and only the shouts heard by then" {
   set_time_limit(120s)
   tab = open_roof()
-  tab.store(:local, "diary", `{"roofs":{"breezy-1":{"turns":[12,12,6,18,14],"is_bolted":true}}}`)
+  tab.store(:local, "diary/breezy-1", `{"turns":[12,12,6,18,14],"is_bolted":true}`)
   expect drawn_at(tab, ".gran .lit") == [195, 210, 225]
   tab.type("Moment", "6")
   expect tab.is_visible("Turn 2, 180°")

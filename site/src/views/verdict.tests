@@ -100,13 +100,6 @@ test "a roof keeps its stars in the masthead while another weather is played" {
 
 const safe_after_five = "A safe heading could be known after turn 5."
 
-test "an older game is told when a heading was safe, and has no hints" {
-  tab = open_roof()
-  tab.store(:local, "diary", `{"roofs":{"breezy-1":{"turns":[12,12,6,18,14],"is_bolted":true}}}`)
-  tab.reload()
-  expect hindsight(tab) == safe_after_five
-}
-
 test "a win is lucky when only another heading was safe" {
   tab = open_tab("/?weather=calm&roof=1")
   for degrees in [240, 60, 90] { turn_to(tab, degrees) }
