@@ -6,16 +6,20 @@ import ../helpers {
 
 with test_tabs
 
+// This is README.md's example.
 test "following him wins breezy roof 1" {
   set_time_limit(120s)
   tab = open_roof()
-  hints = follow(tab, 7)
+  var hints = follow(tab, 1)
+  expect tab.texts(css(".bubble")) == ["Better!", "Worse!", "Better!"]
+  hints += follow(tab, 6)
   expect hints.map(lines => lines[3]).join(" ")
     == "Try 180°. Try 210°. Try 330°. Try 90°. Try 120°. 195° is safe. Bolt it here."
   expect hints[0][..3]
     == ["Gran", "Dad", "Pip"].map(who => "{who}: 1, 2, 3 or 4 behind, 24 bearings")
   expect hints[5][..3]
     == ["Gran: 1 behind, 195°", "Dad: 2 behind, 135°", "Pip: 3 or 4 behind, 2 bearings"]
+  expect tab.is_visible("Everyone has a picture!")
   expect tab.is_visible("Bolted at 195° after 6 turns.") and tab.count(css(".earned")) == 2
   expect hint(tab).is_empty()
   expect hindsight(tab) == "A safe heading could be known after turn 5. You had 7 hints."
