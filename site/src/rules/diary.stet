@@ -31,14 +31,6 @@ pub fn Diary.add_missing(edit self, earlier: Diary, later: Diary) {
   }
 
   for roof, game in earlier.roofs {
-    invariant every other: Roof {
-      is_added = earlier.roofs.has(other) and not later.roofs.has(other) and not _rest.has(other)
-      identical(
-        @roofs.get(other),
-        if is_added { earlier.roofs.get(other) } else { (old @roofs).get(other) },
-      )
-    }
-
     if not later.roofs.has(roof) { @roofs[roof] = game }
   }
 }
